@@ -1,0 +1,31 @@
+// Runs of whole days. They're kept as day numbers, since a tally subtracts a great many of them.
+import time
+
+// From `first` to `last`, including both. Its text is "2027-03-01/2027-03-10", as in ISO 8601, or
+// just "2027-03-01" for one day.
+pub data Span { first: time.DayNumber, last: time.DayNumber } where first <= last
+
+// Returns none if the dates are the wrong way round.
+pub fn Span.between(first: time.Date, last: time.Date) -> Span? {
+  first_day = first.day_number()
+  last_day = last.day_number()
+  if first_day > last_day { return none }
+  Span { first: first_day, last: last_day }
+}
+
+pub fn Span.days(self) -> Int { @last - @first + 1 }
+
+pub Span is Shown, FromText {
+  misfit = "must be a date, or a first and a last date such as 2027-03-01/2027-03-10"
+
+  fn text(self) -> Text {
+    first = time.Date.from_day_number(@first)
+    last = time.Date.from_day_number(@last)
+    if first == last { "{first}" } else { "{first}/{last}" }
+  }
+
+  fn read(text: Str) -> Span? {
+    (first, last) = text.cut('/')
+    Span.between(try time.Date.parse(first), try time.Date.parse(last else first))
+  }
+}
