@@ -1,0 +1,77 @@
+// One machine's outings, and the test of whether it can bear another.
+import time { DayNumber }
+import ./machine { Allowance, Machine, Name, Part }
+import ./outing { Measure, Outing }
+
+pub type Ledger { pub readonly machine: Machine, pub readonly granted: List<Outing> = [] }
+
+// Why an outing can't be granted.
+pub data Obstacle { part: Name, cause: Cause }
+
+pub type Cause = allowance(Shortfall)
+
+// The allowance's window that ends on `window_end` has too little left, as `used` is spoken for.
+pub data Shortfall { allowance: Allowance, window_end: DayNumber, used: i128 }
+
+// What's booked is taken as a fact, even if it breaks the machine's limits.
+pub fn Ledger.new(take machine: Machine) -> Ledger { Ledger { machine } }
+
+// Returns the first part that can't bear the outing, or none if they all can.
+pub fn Ledger.obstacle(self, outing: Outing) -> Obstacle? {
+  for part in @machine.parts {
+    if not part.goes_with(outing.takes) { continue }
+    for allowance in part.allowances {
+      last_end = min(outing.dates.last + allowance.window_days - 1, last_day_of_calendar)
+      if @shortfall(part, allowance, outing, outing.dates.first, last_end) is some(found) {
+        return Obstacle { part: part.name, cause: :allowance(found) }
+      }
+    }
+  }
+
+  none
+}
+
+// Promises the outing, or else changes nothing and returns what's in its way.
+pub fn Ledger.grant(edit self, outing: Outing) -> Obstacle? {
+  if @obstacle(outing) is some(found) { return found }
+  @granted.push(outing)
+  none
+}
+
+// A window that ends after this day holds nothing that the one that ends on it doesn't.
+const last_day_of_calendar: DayNumber = 2_932_896
+
+// Of the windows that end on the days `first_end` to `last_end`, finds the earliest that the outing
+// would overdraw. If all the days that they cover have room together, then each window has, so most
+// are never tallied one by one.
+fn Ledger.shortfall(
+  self,
+  part: Part,
+  allowance: Allowance,
+  outing: Outing,
+  first_end: DayNumber,
+  last_end: DayNumber,
+) -> Shortfall? {
+  require first_end <= last_end
+
+  from = first_end - allowance.window_days + 1
+  added = outing.wear(allowance.measure, from, last_end)
+  if added == 0 { return none }
+  used = tally(@machine.booked, part, allowance.measure, from, last_end)
+    + tally(@granted, part, allowance.measure, from, last_end)
+  if used + added <= allowance.limit { return none }
+  if first_end == last_end { return Shortfall { allowance, window_end: last_end, used } }
+
+  middle = first_end + (last_end - first_end) / 2
+  @shortfall(part, allowance, outing, first_end, middle)
+    else @shortfall(part, allowance, outing, middle + 1, last_end)
+}
+
+fn tally(outings: [Outing], part: Part, measure: Measure, from: Int, to: Int) -> i128 {
+  var total = i128(0)
+  for outing in outings {
+    if part.goes_with(outing.takes) { total += outing.wear(measure, from, to) }
+  }
+
+  total
+}

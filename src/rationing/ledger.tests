@@ -1,0 +1,61 @@
+import time
+import ./samples { cranked, limited, original, visit }
+
+// Its gear may take 100 turns in any 10 days.
+fn geared(take booked: List<Outing>) -> Ledger {
+  Ledger(original("mill", [Part { name: "case" }, limited("gear", :turns, 100, 10)], booked))
+}
+
+// The last day of the window that's short, and what's already used in it.
+fn short_window(obstacle: Obstacle?) -> (Int, i128)? {
+  :allowance(found) = (try obstacle).cause else return none
+  (found.window_end, found.used)
+}
+
+expect time.Date.from_day_number(last_day_of_calendar).plus_days(1) is none
+
+test "an allowance can be used to its last unit" {
+  var ledger = geared([cranked(0, 0, 60)])
+  expect ledger.grant(cranked(5, 5, 41))?.part == "gear"
+  expect ledger.grant(cranked(5, 5, 40)) is none
+  expect short_window(ledger.grant(cranked(6, 6, 1))) == (6, 100)
+  expect ledger.granted == [cranked(5, 5, 40)]
+}
+
+test "past use stops counting when the window has rolled past it" {
+  ledger = geared([cranked(0, 0, 100)])
+  expect short_window(ledger.obstacle(cranked(9, 9, 1))) == (9, 100)
+  expect ledger.obstacle(cranked(10, 10, 100)) is none
+}
+
+test "a promise for a later date counts too" {
+  ledger = geared([cranked(20, 20, 100)])
+  expect short_window(ledger.obstacle(cranked(11, 11, 1))) == (20, 100)
+  expect ledger.obstacle(cranked(10, 10, 100)) is none
+}
+
+test "a long outing may use more than the limit, if no one window does" {
+  expect geared([]).obstacle(cranked(0, 999, 10)) is none
+  expect short_window(geared([]).obstacle(cranked(0, 999, 11))) == (9, 0)
+}
+
+test "an overdrawn part can still go out, if that adds nothing to the overdraft" {
+  ledger = geared([cranked(0, 0, 500)])
+  expect ledger.obstacle(visit(1, 5)) is none
+  expect short_window(ledger.obstacle(cranked(1, 5, 1))) == (1, 500)
+}
+
+test "papers are charged only when they go out" {
+  manual = Part { ..limited("manual", :light, 50, 10), is_paper: true }
+  lit = Outing { ..visit(0, 0), lux_hours_per_day: 51 }
+  var ledger = Ledger(original("mill", [Part { name: "case" }, manual]))
+  expect ledger.obstacle(Outing { ..lit, takes: each(:everything, :papers) })?.part == "manual"
+  expect ledger.grant(Outing { ..lit, takes: :machine }) is none
+  expect ledger.grant(Outing { ..visit(1, 1), lux_hours_per_day: 50 }) is none
+}
+
+test "the longest window reaches from one end of the calendar to the other" {
+  gear = limited("gear", :turns, 100, 3_652_425)
+  ledger = Ledger(original("mill", [gear], [cranked(2_932_896, 2_932_896, 100)]))
+  expect short_window(ledger.obstacle(cranked(-719_528, -719_528, 1))) == (2_932_896, 100)
+}

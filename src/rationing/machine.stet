@@ -1,0 +1,39 @@
+// What the conservator says about each machine.
+import ./outing { Measure, Outing, Takes, Units }
+
+pub type Name = Text where not it.is_blank(), "can't be blank"
+
+// The longest window covers every date that can be written, so it's a limit for a part's whole
+// life.
+pub type WindowDays = Int where 1 <= it <= 3_652_425
+pub type RestDays = Int where it >= 0
+
+// At most `limit` units in any `window_days` days in a row.
+pub data Allowance { measure: Measure, limit: Units, window_days: WindowDays }
+
+// A part of a machine, or one of its papers. A measure that has no allowance has no limit.
+pub data Part {
+  name: Name,
+  is_paper: Bool = false,
+  rest_days: RestDays = 0,  // Clear days between one outing and the next.
+  allowances: List<Allowance> = [],
+}
+  where not is_paper or allowances.all(each => each.measure != :turns),
+    "is a paper, so it can't have an allowance of turns"
+
+pub fn Part.goes_with(self, takes: Takes) -> Bool {
+  match takes {
+    :everything => true
+    :machine => not @is_paper
+    :papers => @is_paper
+  }
+}
+
+pub type Kind = original | replica
+
+pub data Machine {
+  name: Name,
+  kind: Kind,
+  parts: List<Part>,
+  booked: List<Outing> = [],  // Past use and earlier promises, in any order.
+}
