@@ -1,14 +1,18 @@
 // One machine's outings, and the test of whether it can bear another.
 import time { DayNumber }
-import ./machine { Allowance, Machine, Name, Part }
+import ./machine { Allowance, Machine, Name, Part, RestDays }
 import ./outing { Measure, Outing }
+import ./span { Span }
 
 pub type Ledger { pub readonly machine: Machine, pub readonly granted: List<Outing> = [] }
 
 // Why an outing can't be granted.
 pub data Obstacle { part: Name, cause: Cause }
 
-pub type Cause = allowance(Shortfall)
+pub type Cause = rest(Clash) | allowance(Shortfall)
+
+// The part is out on the `other` dates, and needs `rest_days` clear on each side of them.
+pub data Clash { other: Span, rest_days: RestDays }
 
 // The allowance's window that ends on `window_end` has too little left, as `used` is spoken for.
 pub data Shortfall { allowance: Allowance, window_end: DayNumber, used: i128 }
@@ -20,6 +24,10 @@ pub fn Ledger.new(take machine: Machine) -> Ledger { Ledger { machine } }
 pub fn Ledger.obstacle(self, outing: Outing) -> Obstacle? {
   for part in @machine.parts {
     if not part.goes_with(outing.takes) { continue }
+    if (clash(@machine.booked, part, outing) else clash(@granted, part, outing)) is some(found) {
+      return Obstacle { part: part.name, cause: :rest(found) }
+    }
+
     for allowance in part.allowances {
       last_end = min(outing.dates.last + allowance.window_days - 1, last_day_of_calendar)
       if @shortfall(part, allowance, outing, outing.dates.first, last_end) is some(found) {
@@ -36,6 +44,13 @@ pub fn Ledger.grant(edit self, outing: Outing) -> Obstacle? {
   if @obstacle(outing) is some(found) { return found }
   @granted.push(outing)
   none
+}
+
+fn clash(others: [Outing], part: Part, outing: Outing) -> Clash? {
+  found = try others.first_where(
+    other => part.goes_with(other.takes) and other.dates.days_apart(outing.dates) < part.rest_days
+  )
+  Clash { other: found.dates, rest_days: part.rest_days }
 }
 
 // A window that ends after this day holds nothing that the one that ends on it doesn't.

@@ -59,3 +59,27 @@ test "the longest window reaches from one end of the calendar to the other" {
   ledger = Ledger(original("mill", [gear], [cranked(2_932_896, 2_932_896, 100)]))
   expect short_window(ledger.obstacle(cranked(-719_528, -719_528, 1))) == (2_932_896, 100)
 }
+
+test "a part rests before and after each outing, whether booked or granted" {
+  var ledger = Ledger(original("mill", [Part { name: "gear", rest_days: 3 }], [visit(10, 12)]))
+  rest = Clash { other: Span { first: 10, last: 12 }, rest_days: 3 }
+  expect ledger.obstacle(each(visit(0, 7), visit(11, 11), visit(0, 99), visit(15, 20)))
+    == Obstacle { part: "gear", cause: :rest(rest) }
+  expect ledger.grant(visit(0, 6)) is none
+  expect ledger.grant(visit(16, 20)) is none
+  expect ledger.grant(visit(23, 23)) is not none
+  expect ledger.grant(visit(24, 24)) is none
+}
+
+test "a part that needs no rest still can't be in two places" {
+  ledger = geared([visit(10, 12)])
+  expect ledger.obstacle(visit(12, 13))?.part == "case"
+  expect ledger.obstacle(visit(13, 13)) is none
+}
+
+test "the papers can be read while the machine is out without them" {
+  parts: List<Part> = [Part { name: "case" }, Part { name: "manual", is_paper: true }]
+  ledger = Ledger(original("mill", parts, [Outing { ..visit(0, 9), takes: :machine }]))
+  expect ledger.obstacle(Outing { ..visit(5, 5), takes: :papers }) is none
+  expect ledger.obstacle(visit(5, 5))?.part == "case"
+}

@@ -15,6 +15,11 @@ pub fn Span.between(first: time.Date, last: time.Date) -> Span? {
 
 pub fn Span.days(self) -> Int { @last - @first + 1 }
 
+// The clear days between the two, which is negative if they overlap.
+pub fn Span.days_apart(self, other: Span) -> Int {
+  max(other.first - @last, @first - other.last) - 1
+}
+
 pub Span is Shown, FromText {
   misfit = "must be a date, or a first and a last date such as 2027-03-01/2027-03-10"
 
