@@ -17,6 +17,20 @@ pub data Clash { other: Span, rest_days: RestDays }
 // The allowance's window that ends on `window_end` has too little left, as `used` is spoken for.
 pub data Shortfall { allowance: Allowance, window_end: DayNumber, used: i128 }
 
+// Whether this obstacle, found for one outing, is also in the way of another that takes the same
+// parts.
+pub fn Obstacle.blocks(self, outing: Outing) -> Bool {
+  match @cause {
+    :rest(clash) => clash.other.days_apart(outing.dates) < clash.rest_days
+    :allowance(short) => {
+      added = outing.wear(short.allowance.measure, short.window_start(), short.window_end)
+      added > 0 and short.used + added > short.allowance.limit
+    }
+  }
+}
+
+fn Shortfall.window_start(self) -> Int { @window_end - @allowance.window_days + 1 }
+
 // What's booked is taken as a fact, even if it breaks the machine's limits.
 pub fn Ledger.new(take machine: Machine) -> Ledger { Ledger { machine } }
 

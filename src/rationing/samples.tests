@@ -2,6 +2,7 @@
 import time { DayNumber }
 import ./machine { Allowance, Machine, Part, WindowDays }
 import ./outing { Measure, Outing, Units }
+import ./request { Request }
 import ./span { Span }
 
 pub fn visit(first: DayNumber, last: DayNumber) -> Outing { Outing { dates: Span { first, last } } }
@@ -16,4 +17,8 @@ pub fn limited(name: Str, measure: Measure, limit: Units, window_days: WindowDay
 
 pub fn original(name: Str, take parts: List<Part>, take booked: List<Outing> = []) -> Machine {
   Machine { name, kind: :original, parts, booked }
+}
+
+pub fn asking(machine: Str, outing: Outing) -> Request {
+  Request { id: "show", rank: 1, purpose: :demonstration, machine, outing }
 }

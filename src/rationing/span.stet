@@ -15,6 +15,12 @@ pub fn Span.between(first: time.Date, last: time.Date) -> Span? {
 
 pub fn Span.days(self) -> Int { @last - @first + 1 }
 
+pub fn Span.first_days(self, count: Int) -> Span {
+  require 1 <= count <= @days()
+
+  Span { first: @first, last: @first + count - 1 }
+}
+
 // The clear days between the two, which is negative if they overlap.
 pub fn Span.days_apart(self, other: Span) -> Int {
   max(other.first - @last, @first - other.last) - 1

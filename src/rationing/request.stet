@@ -1,0 +1,29 @@
+// What an exhibition, a researcher or a demonstrator asks for.
+import ./machine { Name }
+import ./outing { Outing, Units }
+
+pub type Purpose = exhibition | research | demonstration
+pub type Days = Int where it >= 1
+
+pub data Request {
+  id: Name,
+  rank: Int,  // The lowest number is served first.
+  purpose: Purpose,
+  machine: Name,
+  outing: Outing,
+  // The least that would still be of use. By default that's one day, and one turn if any are asked.
+  min_days: Days = 1,
+  min_turns_per_day: Units? = none,
+}
+  where min_days <= outing.dates.days(), "has a min_days that's more than it asks for",
+    (min_turns_per_day else 0) <= outing.turns_per_day,
+    "has a min_turns_per_day that's more than it asks for"
+
+pub fn Request.fewest_turns(self) -> Units { @min_turns_per_day else min(1, @outing.turns_per_day) }
+
+// The outing that's asked for, cut down to its first `days` and to `turns_per_day`.
+pub fn Request.cut_to(self, days: Days, turns_per_day: Units) -> Outing {
+  require days <= @outing.dates.days(), turns_per_day <= @outing.turns_per_day
+
+  Outing { ..@outing, dates: @outing.dates.first_days(days), turns_per_day }
+}

@@ -1,0 +1,50 @@
+import ./machine { Part }
+import ./samples { asking, cranked, limited, original, visit }
+
+// The best fit, and the parts that set its limits.
+fn fit(take parts: List<Part>, request: Request) -> (Outing?, List<Text>) {
+  ledger = Ledger(original("mill", parts, [visit(500, 500)]))
+  best = best_fit(ledger, request)
+  (best, limits(ledger, request, best).map(obstacle => obstacle.part))
+}
+
+const gear = limited("gear", :turns, 100, 365)
+
+expect fit([gear], asking("mill", cranked(1, 10, 10))) == (cranked(1, 10, 10), [])
+
+test "days are cut before turns" {
+  expect fit([gear], asking("mill", cranked(1, 10, 30))) == (cranked(1, 3, 30), ["gear"])
+}
+
+test "turns are cut when the fewest days are still too many" {
+  expect fit([gear], asking("mill", cranked(1, 1, 250))) == (cranked(1, 1, 100), ["gear"])
+  expect fit([gear], Request { ..asking("mill", cranked(1, 7, 30)), min_days: 7 })
+    == (cranked(1, 7, 14), ["gear"])
+}
+
+test "nothing is offered below the least that's of use" {
+  expect fit([gear], Request { ..asking("mill", cranked(1, 1, 250)), min_turns_per_day: 101 })
+    == (none, ["gear"])
+  expect fit([limited("gear", :turns, 0, 1)], asking("mill", cranked(1, 1, 5))) == (none, ["gear"])
+}
+
+test "one part may limit the days, and another the turns" {
+  parts: List<Part> = [limited("crank", :turns, 20, 1), gear]
+  expect fit(parts, asking("mill", cranked(1, 10, 30))) == (cranked(1, 5, 20), ["gear", "crank"])
+}
+
+test "an outing ends in time to rest before the next" {
+  expect fit([Part { name: "case", rest_days: 9 }], asking("mill", visit(480, 600)))
+    == (visit(480, 490), ["case"])
+}
+
+test "a long loan may fit where a short one would travel too often" {
+  frame = limited("frame", :travel, 300, 30)
+  loan = Outing { ..visit(450, 520), km_each_way: 200 }
+  expect fit([frame], asking("mill", loan)).0?.dates.last == 499
+  expect fit([frame], asking("mill", Outing { ..visit(480, 520), km_each_way: 200 })).0 is none
+}
+
+test "the largest number of turns is cut to the limit" {
+  expect fit([gear], asking("mill", cranked(1, 2, Int.max_value()))).0 == cranked(1, 1, 100)
+}
