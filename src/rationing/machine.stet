@@ -37,3 +37,5 @@ pub data Machine {
   parts: List<Part>,
   booked: List<Outing> = [],  // Past use and earlier promises, in any order.
 }
+
+pub fn Machine.has_any(self, takes: Takes) -> Bool { @parts.any(part => part.goes_with(takes)) }

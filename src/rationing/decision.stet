@@ -1,0 +1,18 @@
+// The answer to a request.
+import ./ledger { Obstacle }
+import ./machine { Name }
+import ./outing { Outing }
+import ./request { Request }
+
+// `limits` says why the request wasn't granted as it stood, and is empty if it was.
+pub data Decision { request: Request, grant: Grant?, limits: List<Limit> }
+
+pub data Grant { machine: Name, outing: Outing }
+pub data Limit { machine: Name, obstacle: Obstacle }
+
+pub type Verdict = granted | shortened | refused
+
+pub fn Decision.verdict(self) -> Verdict {
+  grant = @grant else return :refused
+  if grant.outing == @request.outing { :granted } else { :shortened }
+}
