@@ -1,5 +1,6 @@
 import ./machine { Part }
 import ./outing { Outing }
+import ./request { Requirement }
 import ./samples { asking, cranked, limited, original, visit }
 
 const mill = original("mill", [limited("gear", :turns, 100, 365)])
@@ -47,4 +48,59 @@ test "a mistake in one request leaves them all undecided" {
   expect museum.allocate([gala, asking("mil", visit(1, 1))]) fails :unknown_machine("show", "mil")
   expect museum.allocate([gala, reading]) fails :no_papers("reading", "mill")
   expect verdicts(museum.allocate([gala])) == "gala granted"
+}
+
+// A mill with a replica and a sister, and the turns that each has left.
+fn family(mill_turns: u16, copy_turns: u16, sister_turns: u16) -> Collection {
+  Collection([
+    Machine {
+      ..original("mill", [limited("gear", :turns, mill_turns, 365)]),
+      substitutes: ["copy", "sister"],
+    },
+    Machine { ..original("copy", [limited("cog", :turns, copy_turns, 365)]), kind: :replica },
+    original("sister", [limited("drum", :turns, sister_turns, 365)]),
+  ])
+}
+
+// Asks for 50 turns of the mill, and says what's given and which parts set the limits.
+fn answer(take museum: Collection, requires: Requirement) -> Text {
+  decision = museum.allocate([Request { ..asking("mill", cranked(1, 1, 50)), requires }])[0]
+  given = decision.grant.map(grant => "{grant.machine} {grant.outing.turns_per_day}") else "nothing"
+  "{decision.verdict().name}: {given} {decision.limits.map(each => each.obstacle.part).join("+")}"
+}
+
+test "a substitute is proposed only when the machine has run out" {
+  expect answer(family(1, 99, 99), :any_machine) == "shortened: mill 1 gear"
+  expect answer(family(0, 99, 99), :any_machine) == "substituted: copy 50 gear"
+}
+
+test "a substitute that can do it all comes before one that would be shortened" {
+  expect answer(family(0, 10, 99), :any_machine) == "substituted: sister 50 gear"
+  expect answer(family(0, 10, 20), :any_machine) == "substituted: copy 10 gear+cog"
+  expect answer(family(0, 0, 0), :any_machine) == "refused: nothing gear+cog+drum"
+}
+
+test "a request that requires an original gets a sister or nothing" {
+  expect answer(family(0, 99, 20), :original) == "substituted: sister 20 gear+drum"
+  expect answer(family(0, 99, 0), :original) == "refused: nothing gear+drum"
+  expect answer(family(0, 99, 99), :this_machine) == "refused: nothing gear"
+}
+
+test "a proposal holds the substitute's allowance" {
+  var museum = family(0, 50, 0)
+  decisions =
+    museum.allocate([ranked("gala", 1, cranked(1, 1, 50)), ranked("film", 2, cranked(9, 9, 50))])
+  expect verdicts(decisions) == "gala substituted, film refused"
+}
+
+test "a request for an original that names a replica is a mistake" {
+  var museum = family(9, 9, 9)
+  expect museum.allocate([
+    Request { ..asking("copy", visit(1, 1)), requires: :original },
+  ]) fails :not_original("show", "copy")
+}
+
+test "a substitute has to be another machine" {
+  other = each("mill", "ghost")
+  expect Collection([Machine { ..mill, substitutes: [other] }]) fails :unknown_substitute("mill", _)
 }

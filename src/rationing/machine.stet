@@ -35,6 +35,8 @@ pub data Machine {
   name: Name,
   kind: Kind,
   parts: List<Part>,
+  // Replicas and sister machines, the one to offer first at the front.
+  substitutes: List<Name> = [],
   booked: List<Outing> = [],  // Past use and earlier promises, in any order.
 }
 

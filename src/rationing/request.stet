@@ -1,15 +1,19 @@
 // What an exhibition, a researcher or a demonstrator asks for.
-import ./machine { Name }
+import ./machine { Machine, Name }
 import ./outing { Outing, Units }
 
 pub type Purpose = exhibition | research | demonstration
 pub type Days = Int where it >= 1
+
+// What will do. `original` allows a sister machine but no replica.
+pub type Requirement = any_machine | original | this_machine
 
 pub data Request {
   id: Name,
   rank: Int,  // The lowest number is served first.
   purpose: Purpose,
   machine: Name,
+  requires: Requirement = :any_machine,
   outing: Outing,
   // The least that would still be of use. By default that's one day, and one turn if any are asked.
   min_days: Days = 1,
@@ -18,6 +22,14 @@ pub data Request {
   where min_days <= outing.dates.days(), "has a min_days that's more than it asks for",
     (min_turns_per_day else 0) <= outing.turns_per_day,
     "has a min_turns_per_day that's more than it asks for"
+
+pub fn Request.accepts(self, machine: Machine) -> Bool {
+  match @requires {
+    :any_machine => true
+    :original => machine.kind == :original
+    :this_machine => machine.name == @machine
+  }
+}
 
 pub fn Request.fewest_turns(self) -> Units { @min_turns_per_day else min(1, @outing.turns_per_day) }
 
