@@ -1,4 +1,5 @@
 // What the conservator says about each machine.
+import json { Json }
 import ./outing { Measure, Outing, Takes, Units }
 
 pub type Name = Text where not it.is_blank(), "can't be blank"
@@ -31,7 +32,7 @@ pub fn Part.goes_with(self, takes: Takes) -> Bool {
 
 pub type Kind = original | replica
 
-pub data Machine {
+pub data Machine is Json {
   name: Name,
   kind: Kind,
   parts: List<Part>,

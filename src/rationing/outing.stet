@@ -1,4 +1,5 @@
 // One time that a machine leaves its store, and the wear that this puts on it.
+import json { Json }
 import ./span { Span }
 
 // Wear is counted in whole units.
@@ -14,7 +15,7 @@ pub table Measure | unit: Str         | units: Str {
 // What goes out: the machine with its papers, or just one of the two.
 pub type Takes = everything | machine | papers
 
-pub data Outing {
+pub data Outing is Json {
   dates: Span,
   takes: Takes = :everything,
   turns_per_day: Units = 0,

@@ -1,4 +1,5 @@
 // What an exhibition, a researcher or a demonstrator asks for.
+import json { Json }
 import ./machine { Machine, Name }
 import ./outing { Outing, Units }
 
@@ -8,7 +9,7 @@ pub type Days = Int where it >= 1
 // What will do. `original` allows a sister machine but no replica.
 pub type Requirement = any_machine | original | this_machine
 
-pub data Request {
+pub data Request is Json {
   id: Name,
   rank: Int,  // The lowest number is served first.
   purpose: Purpose,
