@@ -1,4 +1,4 @@
-// ration FILE
+// ration [--json] FILE
 //
 // Reads the machines and the requests from a JSON file, and prints a decision for each request.
 import cli
@@ -14,9 +14,10 @@ import ./report
 // Shares the wear that each museum machine can bear among ranked requests.
 data Options {
   file: cli.FileOrDash,  // the machines and the requests, as JSON, or - for standard input
+  as_json: Bool,         // print the decisions as JSON
 }
 
-Options is cli.Cli { file as "FILE" }
+Options is cli.Cli { file as "FILE", as_json as "--json" }
 
 data Input is Json { machines: List<Machine>, requests: List<Request> }
 
@@ -38,7 +39,8 @@ fn main() -> u8 {
   }
 
   decisions = decide(source) catch e { return report_error(1, "{e}") }
-  io.with_stdout(print => print(report.as_text(decisions))) catch e {
+  output = if options.as_json { report.as_json(decisions) } else { report.as_text(decisions) }
+  io.with_stdout(print => print(output)) catch e {
     return report_error(3, "the output is incomplete: {e}")
   }
 

@@ -27,6 +27,26 @@ test "the example, from a file and from standard input" with scenarios {
   })
 }
 
+test "a grant in the JSON output can be booked, and then counts in the next run" with scenarios {
+  with_tool(() => {
+    first = json.parse(run_command("--json museum.json").stdout)
+    gala = first.root().item(0)
+    expect gala.at("verdict").text() == "granted"
+    expect gala.at("machine").text() == "Thomas 1850"
+
+    // The same request is made again for a later date, when nothing is left.
+    input = museum
+      .replace("2027-02-06", "2027-09-01")
+      .replace(`"booked": [`, "\"booked\": [{gala.at("outing").json()},")
+    second = json.parse(run_command("--json -", input: input).stdout)
+    again = second.root().item(0)
+    expect again.at("machine").text() == "Thomas replica"
+    expect again.at("limits").json()
+      == `[{"machine":"Thomas 1850","part":"carry lever","measure":"turns","reason":`
+        + `"allows 500 turns in the 365 days to 2027-09-01, and other outings use 500"}]`
+  })
+}
+
 test "a mistake in the input is reported, and nothing is decided" with scenarios {
   with_tool(() => {
     expect run_changed(`"booked"`, `"boked"`)

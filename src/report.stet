@@ -1,11 +1,45 @@
-// Writes decisions out for the conservator.
+// Writes decisions out for the conservator, or for another program.
+import json { Json }
 import printf
 import time
-import ./rationing/decision { Decision, Grant, Limit }
+import ./rationing/decision { Decision, Grant, Limit, Verdict }
 import ./rationing/ledger { Cause }
-import ./rationing/outing { Measure }
+import ./rationing/outing { Measure, Outing }
 
 pub fn as_text(decisions: [Decision]) -> Text { decisions.map(paragraph).join("\n") }
+
+// `outing` has the form that a machine's `booked` list takes, so it can be copied there.
+data DecisionJson is Json {
+  request: Text,
+  verdict: Verdict,
+  machine: Text?,
+  outing: Outing?,
+  limits: List<LimitJson>,
+}
+
+data LimitJson { machine: Text, part: Text, measure: Measure?, reason: Text }
+
+pub fn as_json(decisions: [Decision]) -> Text {
+  entries = decisions.map(decision => DecisionJson {
+    request: decision.request.id,
+    verdict: decision.verdict(),
+    machine: decision.grant?.machine,
+    outing: decision.grant?.outing,
+    limits: decision.limits.map(limit_json),
+  })
+
+  json.pretty(json.encode(entries)) + "\n"
+}
+
+fn limit_json(limit: Limit) -> LimitJson {
+  cause = limit.obstacle.cause
+  LimitJson {
+    machine: limit.machine,
+    part: limit.obstacle.part,
+    measure: if cause is :allowance(short) { short.allowance.measure } else { none },
+    reason: explain(cause),
+  }
+}
 
 fn paragraph(decision: Decision) -> Text {
   request = decision.request
