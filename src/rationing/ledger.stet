@@ -36,15 +36,16 @@ pub fn Ledger.new(take machine: Machine) -> Ledger { Ledger { machine } }
 
 // Returns the first part that can't bear the outing, or none if they all can.
 pub fn Ledger.obstacle(self, outing: Outing) -> Obstacle? {
+  others = @machine.booked + @granted
   for part in @machine.parts {
     if not part.goes_with(outing.takes) { continue }
-    if (clash(@machine.booked, part, outing) else clash(@granted, part, outing)) is some(found) {
+    if clash(others, part, outing) is some(found) {
       return Obstacle { part: part.name, cause: :rest(found) }
     }
 
     for allowance in part.allowances {
       last_end = min(outing.dates.last + allowance.window_days - 1, last_day_of_calendar)
-      if @shortfall(part, allowance, outing, outing.dates.first, last_end) is some(found) {
+      if shortfall(others, part, allowance, outing, outing.dates.first, last_end) is some(found) {
         return Obstacle { part: part.name, cause: :allowance(found) }
       }
     }
@@ -73,8 +74,8 @@ const last_day_of_calendar: DayNumber = 2_932_896
 // Of the windows that end on the days `first_end` to `last_end`, finds the earliest that the outing
 // would overdraw. If all the days that they cover have room together, then each window has, so most
 // are never tallied one by one.
-fn Ledger.shortfall(
-  self,
+fn shortfall(
+  others: [Outing],
   part: Part,
   allowance: Allowance,
   outing: Outing,
@@ -86,14 +87,15 @@ fn Ledger.shortfall(
   from = first_end - allowance.window_days + 1
   added = outing.wear(allowance.measure, from, last_end)
   if added == 0 { return none }
-  used = tally(@machine.booked, part, allowance.measure, from, last_end)
-    + tally(@granted, part, allowance.measure, from, last_end)
+  used = tally(others, part, allowance.measure, from, last_end)
   if used + added <= allowance.limit { return none }
   if first_end == last_end { return Shortfall { allowance, window_end: last_end, used } }
 
+  // Leaving out the rest of a long history makes the tallies below much quicker.
+  nearby = others.filter(other => other.dates.touches(from, last_end))
   middle = first_end + (last_end - first_end) / 2
-  @shortfall(part, allowance, outing, first_end, middle)
-    else @shortfall(part, allowance, outing, middle + 1, last_end)
+  shortfall(nearby, part, allowance, outing, first_end, middle)
+    else shortfall(nearby, part, allowance, outing, middle + 1, last_end)
 }
 
 fn tally(outings: [Outing], part: Part, measure: Measure, from: Int, to: Int) -> i128 {

@@ -27,7 +27,7 @@ pub data Outing is Json {
 // The wear that the outing causes on the days `from` to `to`, including both. It's an i128 because
 // any daily amount may be multiplied by any number of days.
 pub fn Outing.wear(self, measure: Measure, from: Int, to: Int) -> i128 {
-  if to < @dates.first or @dates.last < from or to < from { return 0 }
+  if not @dates.touches(from, to) { return 0 }
   days = i128(min(to, @dates.last) - max(from, @dates.first) + 1)
   match measure {
     :turns => days * @turns_per_day

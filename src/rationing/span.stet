@@ -21,6 +21,8 @@ pub fn Span.first_days(self, count: Int) -> Span {
   Span { first: @first, last: @first + count - 1 }
 }
 
+pub fn Span.touches(self, from: Int, to: Int) -> Bool { max(from, @first) <= min(to, @last) }
+
 // The clear days between the two, which is negative if they overlap.
 pub fn Span.days_apart(self, other: Span) -> Int {
   max(other.first - @last, @first - other.last) - 1
