@@ -2,9 +2,45 @@
 import time { DayNumber }
 import ./machine { Allowance, Machine, Name, Part, RestDays }
 import ./outing { Measure, Outing }
+import ./rules
 import ./span { Span }
 
 pub type Ledger { pub readonly machine: Machine, pub readonly granted: List<Outing> = [] }
+  // No grant adds to a window that's beyond its allowance, when everything in it is counted.
+  claim every part in @machine.parts {
+    every allowance in part.allowances {
+      every end: DayNumber {
+        rules.window_use(@granted, part, allowance, end) == 0
+          or rules.window_use(@machine.booked + @granted, part, allowance, end) <= allowance.limit
+      }
+    }
+  }
+  // Each grant leaves every part its rest, before and after every other outing.
+  claim every part in @machine.parts {
+    every i, outing in @granted {
+      (every other in @machine.booked { rules.leaves_rest(outing, other, part) })
+        and every other in @granted[..i] { rules.leaves_rest(outing, other, part) }
+    }
+  }
+
+pub spec fn Ledger.fits(self, outing: Outing) -> Bool {
+  every part in @machine.parts { rules.can_bear(part, outing, @machine.booked + @granted) }
+}
+
+// The obstacle names a part that the outing takes, and what it says about that part is so.
+pub spec fn Ledger.is_true(self, obstacle: Obstacle, outing: Outing) -> Bool {
+  any part in @machine.parts {
+    part.name == obstacle.part and rules.involves(outing, part) and match obstacle.cause {
+      :rest(clash) => clash.rest_days == part.rest_days
+        and any other in @machine.booked + @granted {
+          other.dates == clash.other and rules.involves(other, part)
+        }
+      :allowance(short) => part.allowances.has(short.allowance)
+        and short.used
+          == rules.window_use(@machine.booked + @granted, part, short.allowance, short.window_end)
+    }
+  }
+}
 
 // Why an outing can't be granted.
 pub data Obstacle { part: Name, cause: Cause }
@@ -36,6 +72,9 @@ pub fn Ledger.new(take machine: Machine) -> Ledger { Ledger { machine } }
 
 // Returns the first part that can't bear the outing, or none if they all can.
 pub fn Ledger.obstacle(self, outing: Outing) -> Obstacle? {
+  claim (result is none) == @fits(outing)
+  claim if result is some(found) { @is_true(found, outing) and found.blocks(outing) }
+
   others = @machine.booked + @granted
   for part in @machine.parts {
     if not part.goes_with(outing.takes) { continue }
@@ -56,6 +95,10 @@ pub fn Ledger.obstacle(self, outing: Outing) -> Obstacle? {
 
 // Promises the outing, or else changes nothing and returns what's in its way.
 pub fn Ledger.grant(edit self, outing: Outing) -> Obstacle? {
+  claim (result is none) == (old self).fits(outing)
+  claim @machine == old @machine
+  claim @granted == if result is none { old @granted + [outing] } else { old @granted }
+
   if @obstacle(outing) is some(found) { return found }
   @granted.push(outing)
   none
@@ -83,22 +126,64 @@ fn shortfall(
   last_end: DayNumber,
 ) -> Shortfall? {
   require first_end <= last_end
+  proved require rules.involves(outing, part)
+  claim if result is some(found) {
+    found.allowance == allowance
+      and first_end <= found.window_end <= last_end
+      and found.used == rules.window_use(others, part, allowance, found.window_end)
+      and rules.overdraws(outing, others, part, allowance, found.window_end)
+  } else {
+    every end in first_end..=last_end { not rules.overdraws(outing, others, part, allowance, end) }
+  }
 
   from = first_end - allowance.window_days + 1
   added = outing.wear(allowance.measure, from, last_end)
+  prove every end in first_end..=last_end {
+    rules.wear_between(outing, allowance.measure, end - allowance.window_days + 1, end) <= added
+  } by {
+    rules.longer_period_has_more_wear(
+      outing,
+      allowance.measure,
+      end - allowance.window_days + 1,
+      end,
+      from,
+      last_end,
+    )
+  }
+
   if added == 0 { return none }
   used = tally(others, part, allowance.measure, from, last_end)
+  prove every end in first_end..=last_end {
+    rules.window_use(others, part, allowance, end) <= used
+  } by {
+    rules.longer_period_has_more_total_wear(
+      others,
+      part,
+      allowance.measure,
+      end - allowance.window_days + 1,
+      end,
+      from,
+      last_end,
+    )
+  }
+
   if used + added <= allowance.limit { return none }
   if first_end == last_end { return Shortfall { allowance, window_end: last_end, used } }
 
   // Leaving out the rest of a long history makes the tallies below much quicker.
   nearby = others.filter(other => other.dates.touches(from, last_end))
+  prove every end in first_end..=last_end {
+    rules.window_use(nearby, part, allowance, end) == rules.window_use(others, part, allowance, end)
+  }
+
   middle = first_end + (last_end - first_end) / 2
   shortfall(nearby, part, allowance, outing, first_end, middle)
     else shortfall(nearby, part, allowance, outing, middle + 1, last_end)
 }
 
 fn tally(outings: [Outing], part: Part, measure: Measure, from: Int, to: Int) -> i128 {
+  claim result == rules.total_wear(outings, part, measure, from, to)
+
   var total = i128(0)
   for outing in outings {
     if part.goes_with(outing.takes) { total += outing.wear(measure, from, to) }

@@ -1,5 +1,6 @@
 // One time that a machine leaves its store, and the wear that this puts on it.
 import json { Json }
+import ./rules
 import ./span { Span }
 
 // Wear is counted in whole units.
@@ -27,6 +28,8 @@ pub data Outing is Json {
 // The wear that the outing causes on the days `from` to `to`, including both. It's an i128 because
 // any daily amount may be multiplied by any number of days.
 pub fn Outing.wear(self, measure: Measure, from: Int, to: Int) -> i128 {
+  claim result == rules.wear_between(self, measure, from, to)
+
   if not @dates.touches(from, to) { return 0 }
   days = i128(min(to, @dates.last) - max(from, @dates.first) + 1)
   match measure {

@@ -1,0 +1,121 @@
+// The conservator's rules, in the words that the claims use. None of this runs, and it shares no
+// function with the code that it judges.
+import time { DayNumber }
+import ./machine { Allowance, Part }
+import ./outing { Measure, Outing }
+
+pub spec fn involves(outing: Outing, part: Part) -> Bool {
+  if part.is_paper { outing.takes != :machine } else { outing.takes != :papers }
+}
+
+spec fn daily_wear(outing: Outing, measure: Measure) -> Int {
+  match measure {
+    :turns => outing.turns_per_day
+    :light => outing.lux_hours_per_day
+    :handling => outing.handling_minutes_per_day
+    :travel => 0
+  }
+}
+
+// The wear on the days `from` to `to`, including both.
+pub spec fn wear_between(outing: Outing, measure: Measure, from: Int, to: Int) -> Int {
+  claim result >= 0
+
+  days = max(0, min(to, outing.dates.last) + 1 - max(from, outing.dates.first))
+  way_out = if from <= outing.dates.first <= to { outing.km_each_way } else { 0 }
+  way_back = if from <= outing.dates.last <= to { outing.km_each_way } else { 0 }
+  if measure == :travel { way_out + way_back } else { days * daily_wear(outing, measure) }
+}
+
+// `wear_between` is what a count that goes a day at a time would find.
+pub proof fn wear_adds_up_by_day(outing: Outing, measure: Measure, from: Int, day: Int) {
+  require from <= day
+
+  spec journeys =
+    (if day == outing.dates.first { 1 } else { 0 }) + (if day == outing.dates.last { 1 } else { 0 })
+  spec that_day = if measure == :travel {
+    journeys * outing.km_each_way
+  } else if outing.dates.first <= day <= outing.dates.last {
+    daily_wear(outing, measure)
+  } else {
+    0
+  }
+
+  claim wear_between(outing, measure, from, from - 1) == 0
+  claim wear_between(outing, measure, from, day)
+    == wear_between(outing, measure, from, day - 1) + that_day
+}
+
+pub spec fn part_wear(outing: Outing, part: Part, measure: Measure, from: Int, to: Int) -> Int {
+  if involves(outing, part) { wear_between(outing, measure, from, to) } else { 0 }
+}
+
+pub spec fn total_wear(outings: [Outing], part: Part, measure: Measure, from: Int, to: Int) -> Int {
+  outings.sum(outing => part_wear(outing, part, measure, from, to))
+}
+
+// What the outings use of an allowance, in its window that ends on `end`.
+pub spec fn window_use(outings: [Outing], part: Part, allowance: Allowance, end: Int) -> Int {
+  total_wear(outings, part, allowance.measure, end - allowance.window_days + 1, end)
+}
+
+// The outing adds to this window, and leaves it beyond the allowance.
+pub spec fn overdraws(
+  outing: Outing,
+  others: [Outing],
+  part: Part,
+  allowance: Allowance,
+  end: Int,
+) -> Bool {
+  added = part_wear(outing, part, allowance.measure, end - allowance.window_days + 1, end)
+  added > 0 and window_use(others, part, allowance, end) + added > allowance.limit
+}
+
+// If both outings take the part, one of them ends at least its rest days before the other begins.
+pub spec fn leaves_rest(a: Outing, b: Outing, part: Part) -> Bool {
+  not involves(a, part)
+    or not involves(b, part)
+    or a.dates.last + part.rest_days < b.dates.first
+    or b.dates.last + part.rest_days < a.dates.first
+}
+
+pub spec fn can_bear(part: Part, outing: Outing, others: [Outing]) -> Bool {
+  (every other in others { leaves_rest(outing, other, part) })
+    and every allowance in part.allowances {
+      every end: DayNumber { not overdraws(outing, others, part, allowance, end) }
+    }
+}
+
+pub proof fn longer_period_has_more_wear(
+  outing: Outing,
+  measure: Measure,
+  from: Int,
+  to: Int,
+  wider_from: Int,
+  wider_to: Int,
+) {
+  require wider_from <= from, to <= wider_to
+  claim wear_between(outing, measure, from, to)
+    <= wear_between(outing, measure, wider_from, wider_to)
+}
+
+pub proof fn longer_period_has_more_total_wear(
+  outings: [Outing],
+  part: Part,
+  measure: Measure,
+  from: Int,
+  to: Int,
+  wider_from: Int,
+  wider_to: Int,
+) {
+  require wider_from <= from, to <= wider_to
+  claim total_wear(outings, part, measure, from, to)
+    <= total_wear(outings, part, measure, wider_from, wider_to)
+
+  prove every outing in outings {
+    part_wear(outing, part, measure, from, to)
+      <= part_wear(outing, part, measure, wider_from, wider_to)
+  } by {
+    longer_period_has_more_wear(outing, measure, from, to, wider_from, wider_to)
+  }
+}
