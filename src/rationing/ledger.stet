@@ -60,7 +60,7 @@ pub fn Obstacle.blocks(self, outing: Outing) -> Bool {
     :rest(clash) => clash.other.days_apart(outing.dates) < clash.rest_days
     :allowance(short) => {
       added = outing.wear(short.allowance.measure, short.window_start(), short.window_end)
-      added > 0 and short.used + added > short.allowance.limit
+      added > 0 and short.used > short.allowance.limit - added
     }
   }
 }

@@ -3,6 +3,7 @@
 import time { DayNumber }
 import ./machine { Allowance, Part }
 import ./outing { Measure, Outing }
+import ./request { Request }
 
 pub spec fn involves(outing: Outing, part: Part) -> Bool {
   if part.is_paper { outing.takes != :machine } else { outing.takes != :papers }
@@ -84,6 +85,26 @@ pub spec fn can_bear(part: Part, outing: Outing, others: [Outing]) -> Bool {
     and every allowance in part.allowances {
       every end: DayNumber { not overdraws(outing, others, part, allowance, end) }
     }
+}
+
+// The outing is what was asked for, or that with fewer days or turns, down to the least that's of
+// use.
+pub spec fn is_usable(outing: Outing, request: Request) -> Bool {
+  asked = request.outing
+  fewest_turns = request.min_turns_per_day else if asked.turns_per_day == 0 { 0 } else { 1 }
+  outing.dates.first == asked.dates.first
+    and asked.dates.first + request.min_days - 1 <= outing.dates.last <= asked.dates.last
+    and fewest_turns <= outing.turns_per_day <= asked.turns_per_day
+    and outing.takes == asked.takes
+    and outing.lux_hours_per_day == asked.lux_hours_per_day
+    and outing.handling_minutes_per_day == asked.handling_minutes_per_day
+    and outing.km_each_way == asked.km_each_way
+}
+
+// `a` has more turns a day than `b`, or as many and at least as many days.
+pub spec fn is_as_good(a: Outing, b: Outing) -> Bool {
+  a.turns_per_day > b.turns_per_day
+    or (a.turns_per_day == b.turns_per_day and a.dates.last >= b.dates.last)
 }
 
 pub proof fn longer_period_has_more_wear(
