@@ -2,10 +2,13 @@
 import ./decision { Decision, Grant, Limit }
 import ./ledger { Ledger }
 import ./machine { Machine }
+import ./outing { Outing }
 import ./request { Request }
+import ./rules
 import ./shortening
 
 pub type Collection { ledgers: Map<Text, Ledger> }
+  claim every name, ledger in @ledgers { ledger.machine.name == name }
 
 // A mistake in the machines or the requests. A request that can't be met isn't a mistake.
 pub type Mistake =
@@ -35,6 +38,15 @@ pub Mistake is Shown {
 }
 
 pub fn Collection.new(machines: [Machine]) -> Collection {
+  // Each machine is kept as it's described, with all that's booked for it.
+  claim if succeeds {
+    every machine in machines {
+      result.ledgers.get(machine.name) is some(ledger)
+        and ledger.machine == machine
+        and ledger.granted.is_empty()
+    }
+  }
+
   var ledgers = Map<Text, Ledger>()
   for machine in machines {
     if ledgers.has(machine.name) { fail Mistake.repeated_machine(machine.name) }
@@ -57,9 +69,25 @@ pub fn Collection.new(machines: [Machine]) -> Collection {
 // the order that they're given in. Every grant and proposed substitute counts against later
 // requests, in later calls too. If any request has a mistake, none is decided.
 pub fn Collection.allocate(edit self, requests: [Request]) -> List<Decision> {
+  claim if fails { identical(self, old self) }
+  claim if succeeds { result.map(each => each.request) == by_rank(requests) }
+
+  claim if succeeds {
+    every decision in result { @honors(decision) }
+  }
+
+  // Every grant is entered in its machine's ledger, whose claims then cover it, and nothing else
+  // changes.
+  claim if succeeds { @is_after(old self, result) }
+
   @check_requests(requests)
   var decisions = List<Decision>()
-  for request in requests.sorted_by(each => each.rank) {
+  ranked = by_rank(requests)
+  for at, request in ranked {
+    invariant decisions.map(each => each.request) == ranked[..at]
+    invariant @is_after(old self, decisions)
+    invariant every decision in decisions { @honors(decision) }
+
     decision = @consider(request)
     if decision.grant is some(grant) { @book(grant) }
     decisions.push(decision)
@@ -68,15 +96,79 @@ pub fn Collection.allocate(edit self, requests: [Request]) -> List<Decision> {
   decisions
 }
 
+fn by_rank(requests: [Request]) -> List<Request> {
+  claim is_permutation(result, requests)
+  claim every i in 1..result.size { result[i - 1].rank <= result[i].rank }
+
+  requests.sorted_by(each => each.rank)
+}
+
+// If there's a grant, it's one that the requester could use, of a machine that they'd accept.
+spec fn Collection.honors(self, decision: Decision) -> Bool {
+  grant = decision.grant else return true
+  @ledgers.get(grant.machine) is some(ledger)
+    and rules.meets_requirement(ledger.machine, decision.request)
+    and rules.is_usable(grant.outing, decision.request)
+}
+
+spec fn Collection.has_room(self, decision: Decision) -> Bool {
+  grant = decision.grant else return true
+  @ledgers.get(grant.machine) is some(ledger) and ledger.fits(grant.outing)
+}
+
+spec fn Collection.is_well_formed(self, request: Request) -> Bool {
+  @ledgers.get(request.machine) is some(ledger) and rules.meets_requirement(ledger.machine, request)
+}
+
+// The machines are as they were `before`, and each ledger has gained just what the decisions give.
+spec fn Collection.is_after(self, before: Collection, decisions: [Decision]) -> Bool {
+  every name: Text {
+    match (before.ledgers.get(name), @ledgers.get(name)) {
+      (some(earlier), some(later)) => later.machine == earlier.machine
+        and later.granted == earlier.granted + outings_given(decisions, name)
+      (none, none) => true
+      else => false
+    }
+  }
+}
+
+spec fn outings_given(decisions: [Decision], machine: Str) -> [Outing] {
+  decisions.filter_map(each => if each.grant is some(grant) and grant.machine == machine {
+    grant.outing
+  } else {
+    none
+  })
+}
+
 // Prefers the machine that's asked for, even if shortened, then the first substitute that can do
 // all of the outing, and then the first that can do enough of it.
 fn Collection.consider(self, request: Request) -> Decision {
+  proved require @is_well_formed(request)
+  claim result.request == request and @honors(result) and @has_room(result)
+
+  // The request gets the best that its own machine can bear, and goes elsewhere only if that's
+  // nothing.
+  claim shortening.is_best_fit(
+    if result.grant is some(grant) and grant.machine == request.machine {
+      grant.outing
+    } else {
+      none
+    },
+    @ledgers[request.machine],
+    request,
+  )
+  claim result.limits.is_empty() == (result.verdict() == :granted)
+
   wanted = @ledger(request.machine)
   own = decide_with(wanted, request)
   if own.grant is not none { return own }
 
   var tried = List<Decision>()
   for name in wanted.machine.substitutes {
+    invariant every each in tried {
+      each.request == request and @honors(each) and @has_room(each)
+    }
+
     other = @ledger(name)
     if request.accepts(other.machine) and other.machine.has_any(request.outing.takes) {
       tried.push(decide_with(other, request))
@@ -94,6 +186,11 @@ fn Collection.consider(self, request: Request) -> Decision {
 
 // What the decision would be if this were the only machine.
 fn decide_with(ledger: Ledger, request: Request) -> Decision {
+  claim result.request == request
+  claim if result.grant is some(grant) { grant.machine == ledger.machine.name }
+  claim shortening.is_best_fit(result.grant?.outing, ledger, request)
+  claim result.limits.is_empty() == (result.grant?.outing == request.outing)
+
   machine = ledger.machine.name
   best = shortening.best_fit(ledger, request)
   Decision {
@@ -104,6 +201,8 @@ fn decide_with(ledger: Ledger, request: Request) -> Decision {
 }
 
 fn Collection.book(edit self, grant: Grant) {
+  proved require @ledgers.get(grant.machine) is some(target) and target.fits(grant.outing)
+
   edit ledger = @ledgers.get(grant.machine) else panic("a grant names one of the machines")
   if ledger.grant(grant.outing) is not none { panic("the best fit fits") }
 }
@@ -121,6 +220,10 @@ fn check_parts(machine: Machine) {
 }
 
 fn Collection.check_requests(self, requests: [Request]) {
+  claim if succeeds {
+    every request in requests { @is_well_formed(request) }
+  }
+
   if first_repeat(requests.map(request => request.id)) is some(id) {
     fail Mistake.repeated_request(id)
   }

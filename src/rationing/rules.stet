@@ -1,7 +1,7 @@
 // The conservator's rules, in the words that the claims use. None of this runs, and it shares no
 // function with the code that it judges.
 import time { DayNumber }
-import ./machine { Allowance, Part }
+import ./machine { Allowance, Machine, Part }
 import ./outing { Measure, Outing }
 import ./request { Request }
 
@@ -99,6 +99,11 @@ pub spec fn is_usable(outing: Outing, request: Request) -> Bool {
     and outing.lux_hours_per_day == asked.lux_hours_per_day
     and outing.handling_minutes_per_day == asked.handling_minutes_per_day
     and outing.km_each_way == asked.km_each_way
+}
+
+pub spec fn meets_requirement(machine: Machine, request: Request) -> Bool {
+  not (request.requires == :original and machine.kind == :replica)
+    and not (request.requires == :this_machine and machine.name != request.machine)
 }
 
 // `a` has more turns a day than `b`, or as many and at least as many days.
