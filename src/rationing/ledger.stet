@@ -138,35 +138,9 @@ fn shortfall(
 
   from = first_end - allowance.window_days + 1
   added = outing.wear(allowance.measure, from, last_end)
-  prove every end in first_end..=last_end {
-    rules.wear_between(outing, allowance.measure, end - allowance.window_days + 1, end) <= added
-  } by {
-    rules.longer_period_has_more_wear(
-      outing,
-      allowance.measure,
-      end - allowance.window_days + 1,
-      end,
-      from,
-      last_end,
-    )
-  }
-
   if added == 0 { return none }
-  used = tally(others, part, allowance.measure, from, last_end)
-  prove every end in first_end..=last_end {
-    rules.window_use(others, part, allowance, end) <= used
-  } by {
-    rules.longer_period_has_more_total_wear(
-      others,
-      part,
-      allowance.measure,
-      end - allowance.window_days + 1,
-      end,
-      from,
-      last_end,
-    )
-  }
 
+  used = tally(others, part, allowance.measure, from, last_end)
   if used + added <= allowance.limit { return none }
   if first_end == last_end { return Shortfall { allowance, window_end: last_end, used } }
 

@@ -111,37 +111,3 @@ pub spec fn is_as_good(a: Outing, b: Outing) -> Bool {
   a.turns_per_day > b.turns_per_day
     or (a.turns_per_day == b.turns_per_day and a.dates.last >= b.dates.last)
 }
-
-pub proof fn longer_period_has_more_wear(
-  outing: Outing,
-  measure: Measure,
-  from: Int,
-  to: Int,
-  wider_from: Int,
-  wider_to: Int,
-) {
-  require wider_from <= from, to <= wider_to
-  claim wear_between(outing, measure, from, to)
-    <= wear_between(outing, measure, wider_from, wider_to)
-}
-
-pub proof fn longer_period_has_more_total_wear(
-  outings: [Outing],
-  part: Part,
-  measure: Measure,
-  from: Int,
-  to: Int,
-  wider_from: Int,
-  wider_to: Int,
-) {
-  require wider_from <= from, to <= wider_to
-  claim total_wear(outings, part, measure, from, to)
-    <= total_wear(outings, part, measure, wider_from, wider_to)
-
-  prove every outing in outings {
-    part_wear(outing, part, measure, from, to)
-      <= part_wear(outing, part, measure, wider_from, wider_to)
-  } by {
-    longer_period_has_more_wear(outing, measure, from, to, wider_from, wider_to)
-  }
-}

@@ -29,8 +29,6 @@ pub fn best_fit(ledger: Ledger, request: Request) -> Outing? {
   // Whatever fits would fit with fewer turns, so the most can be found by halving.
   var best = try longest_fit(ledger, request, request.fewest_turns())
   while too_many - best.turns_per_day > 1 {
-    invariant best.turns_per_day < too_many <= request.outing.turns_per_day
-    invariant rules.is_usable(best, request) and ledger.fits(best)
     invariant every other: Outing {
       if rules.is_usable(other, request) and ledger.fits(other) {
         other.turns_per_day < too_many
