@@ -20,3 +20,20 @@
    that limit.
 6. A request never loses anything to one that's ranked below it.
 7. Turns and exposure are tallied exactly, in whole units.
+
+## Other rules
+- What's booked is taken as a fact, even if it overlaps or is beyond an allowance. A window that's
+  already overdrawn stops only the outings that would add to it.
+- There's no "today". A request for past dates is decided like any other.
+- A machine's own substitutes are tried, but not their substitutes.
+- A substitute is charged the same wear as was asked, including the travel, and brings its own
+  papers if it has any. One that has none isn't offered for a request that takes only papers.
+- To turn a proposal down, decide the requests again without that one, or with a stricter `requires`.
+- If several parts stand in the way, the first in the machine's list is named. Its rest is looked at
+  before its allowances, and the window that's reported is the earliest that would be overdrawn.
+- If both days and turns are cut, there's a limit for each, with the one for days first.
+- One mistake in the input leaves every request undecided. These are mistakes: a repeated machine
+  name, request id, or part name within a machine; an unknown machine; a machine that's its own
+  substitute; turns on an outing of only papers; a request for only the papers of a machine that has
+  none; a minimum above what's asked; and a request that requires an original but names a replica.
+- Names are compared exactly, so case and spaces matter.
