@@ -31,6 +31,8 @@
 - To turn a proposal down, decide the requests again without that one, or with a stricter `requires`.
 - If several parts stand in the way, the first in the machine's list is named. Its rest is looked at
   before its allowances, and the window that's reported is the earliest that would be overdrawn.
+- Of a part's allowances, the first in its list that's short is named. Of outings that clash, it's
+  the first in `booked`, or else the first that was granted.
 - If both days and turns are cut, there's a limit for each, with the one for days first.
 - One mistake in the input leaves every request undecided. These are mistakes: a repeated machine
   name, request id, or part name within a machine; an unknown machine; a machine that's its own

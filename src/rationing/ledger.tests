@@ -83,3 +83,26 @@ test "the papers can be read while the machine is out without them" {
   expect ledger.obstacle(Outing { ..visit(5, 5), takes: :papers }) is none
   expect ledger.obstacle(visit(5, 5))?.part == "case"
 }
+
+test "of several parts in the way, the first in the machine's list is named" {
+  gear = limited("gear", :turns, 5, 10)
+  case = Part { name: "case", rest_days: 3 }
+  outing = cranked(1, 1, 6)
+  expect Ledger(original("mill", [gear, case], [visit(0, 0)])).obstacle(outing)?.part == "gear"
+  expect Ledger(original("mill", [case, gear], [visit(0, 0)])).obstacle(outing)?.part == "case"
+}
+
+test "a part's rest is named before its allowances, with the first clash that was booked" {
+  gear = Part { ..limited("gear", :turns, 5, 10), rest_days: 3 }
+  ledger = Ledger(original("mill", [gear], [visit(7, 7), visit(3, 3)]))
+  expect ledger.obstacle(cranked(5, 5, 6))?.cause
+    == :rest(Clash { other: Span { first: 7, last: 7 }, rest_days: 3 })
+}
+
+test "a part's first allowance that's short is named, with its earliest window" {
+  weekly = Allowance { measure: :turns, limit: 20, window_days: 7 }
+  daily = Allowance { measure: :turns, limit: 5, window_days: 1 }
+  ledger = Ledger(original("mill", [Part { name: "gear", allowances: [weekly, daily] }]))
+  expect ledger.obstacle(cranked(1, 30, 6))?.cause
+    == :allowance(Shortfall { allowance: weekly, window_end: 4, used: 0 })
+}

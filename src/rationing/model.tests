@@ -3,6 +3,7 @@
 import random { Rng }
 import ./collection { Collection }
 import ./decision { Decision, Grant, Limit, Verdict }
+import ./ledger { Cause, Clash, Obstacle, Shortfall }
 import ./machine { Allowance, Machine, Name, Part }
 import ./outing { Measure, Outing, Takes }
 import ./request { Request, Requirement }
@@ -33,23 +34,40 @@ fn used_in_window(outings: [Outing], part: Part, allowance: Allowance, end: Int)
   total
 }
 
-fn can_bear(machine: Machine, part: Part, outing: Outing) -> Bool {
-  if not is_out(part, outing, outing.dates.first) { return true }
-  for day in outing.dates.first - part.rest_days..=outing.dates.last + part.rest_days {
-    if machine.booked.any(other => is_out(part, other, day)) { return false }
-  }
-
-  for allowance in part.allowances {
-    for end in 0..horizon {
-      added = used_in_window([outing], part, allowance, end)
-      if added > 0
-          and added + used_in_window(machine.booked, part, allowance, end) > allowance.limit {
-        return false
+// All that keeps the part from the outing: its rest, and then each allowance's windows by date.
+fn causes(machine: Machine, part: Part, outing: Outing) -> List<Cause> {
+  var found = List<Cause>()
+  if not is_out(part, outing, outing.dates.first) { return found }
+  for other in machine.booked {
+    for day in outing.dates.first - part.rest_days..=outing.dates.last + part.rest_days {
+      if is_out(part, other, day) {
+        found.push(:rest(Clash { other: other.dates, rest_days: part.rest_days }))
       }
     }
   }
 
-  true
+  for allowance in part.allowances {
+    for window_end in 0..horizon {
+      added = used_in_window([outing], part, allowance, window_end)
+      if added == 0 { continue }
+      used = used_in_window(machine.booked, part, allowance, window_end)
+      if used + added > allowance.limit {
+        found.push(:allowance(Shortfall { allowance, window_end, used }))
+      }
+    }
+  }
+
+  found
+}
+
+fn first_limit(machine: Machine, outing: Outing) -> Limit? {
+  for part in machine.parts {
+    if causes(machine, part, outing).first() is some(cause) {
+      return Limit { machine: machine.name, obstacle: Obstacle { part: part.name, cause } }
+    }
+  }
+
+  none
 }
 
 // Every outing that the requester could use, with the best first.
@@ -66,41 +84,44 @@ fn choices(request: Request) -> List<Outing> {
   found
 }
 
-fn first_that_fits(machine: Machine, outings: [Outing]) -> Grant? {
-  outing = try outings.first_where(each => machine.parts.all(part => can_bear(machine, part, each)))
-  Grant { machine: machine.name, outing }
+// What the machine can offer, and what stops one more day and then one more turn. If it can offer
+// nothing, the limit is what stops the least that's of use.
+fn offer(machine: Machine, request: Request) -> Decision {
+  usable = choices(request)
+  best = usable.first_where(each => first_limit(machine, each) is none)
+  denied: List<Outing> = if best is some(outing) {
+    longer = Outing { ..outing, dates: Span { ..outing.dates, last: outing.dates.last + 1 } }
+    usable.filter(each => each == longer) + usable.filter(
+      each => each.dates == outing.dates and each.turns_per_day == outing.turns_per_day + 1
+    )
+  } else {
+    usable.last_items(1)
+  }
+
+  Decision {
+    request,
+    grant: best.map(outing => Grant { machine: machine.name, outing }),
+    limits: denied.filter_map(each => first_limit(machine, each)),
+  }
 }
 
-fn expected_grant(machines: Map<Name, Machine>, request: Request) -> Grant? {
+fn expected_decision(machines: Map<Name, Machine>, request: Request) -> Decision {
   wanted = machines[request.machine]
-  if first_that_fits(wanted, choices(request)) is some(grant) { return grant }
-  if request.requires == :this_machine { return none }
+  own = offer(wanted, request)
+  if own.grant is not none or request.requires == :this_machine { return own }
 
-  others = wanted.substitutes
+  offers = wanted.substitutes
     .map(name => machines[name])
     .filter(other => other.kind == :original or request.requires != :original)
     .filter(other => request.outing.takes != :papers or other.parts.any(part => part.is_paper))
-  in_full = others.filter_map(other => first_that_fits(other, [request.outing]))
-  in_part = others.filter_map(other => first_that_fits(other, choices(request)))
-  (in_full + in_part).first()
-}
-
-// The part that's named really can't bear something that was asked for, and its figures are right.
-fn expect_true_limit(machine: Machine, request: Request, limit: Limit) {
-  part = machine.parts.first_where(each => each.name == limit.obstacle.part) else panic("no part")
-  expect choices(request).any(outing => not can_bear(machine, part, outing))
-  match limit.obstacle.cause {
-    :rest(clash) => {
-      expect clash.rest_days == part.rest_days
-      expect machine.booked.any(
-        each => each.dates == clash.other and is_out(part, each, each.dates.first)
-      )
-    }
-    :allowance(short) => {
-      expect part.allowances.has(short.allowance)
-      expect short.used == used_in_window(machine.booked, part, short.allowance, short.window_end)
-    }
+    .map(other => offer(other, request))
+  in_full = offers.filter(each => each.limits.is_empty())
+  in_part = offers.filter(each => each.grant is not none)
+  if (in_full + in_part).first() is some(chosen) {
+    return Decision { request, grant: chosen.grant, limits: own.limits + chosen.limits }
   }
+
+  Decision { request, grant: none, limits: own.limits + offers.flat_map(each => each.limits) }
 }
 
 fn draw_outing(edit rng: Rng) -> Outing {
@@ -172,11 +193,7 @@ fn compare_with_model(seed: u64) -> List<Decision> {
   in_order = [0, 1, 2].flat_map(rank => requests.filter(request => request.rank == rank))
   expect decisions.map(decision => decision.request) == in_order
   for decision in decisions {
-    request = decision.request
-    expect decision.grant == expected_grant(machines, request)
-    is_as_asked = decision.grant == Grant { machine: request.machine, outing: request.outing }
-    expect decision.limits.first()?.machine == if is_as_asked { none } else { request.machine }
-    for limit in decision.limits { expect_true_limit(machines[limit.machine], request, limit) }
+    expect decision == expected_decision(machines, decision.request)
     if decision.grant is some(grant) { machines[grant.machine].booked.push(grant.outing) }
   }
 
@@ -190,5 +207,12 @@ test "the museums that are drawn lead to every verdict, often" {
   for seed in 0..300 { decisions.append(compare_with_model(u64(seed))) }
   for verdict in Verdict.all {
     expect decisions.count(each => each.verdict() == verdict) >= 100
+  }
+
+  // The order of limits is only tested by decisions that have two different ones.
+  for verdict in [Verdict.shortened, :substituted, :refused] {
+    expect decisions.count(
+      each => each.verdict() == verdict and each.limits.first() != each.limits.last()
+    ) >= 20
   }
 }
