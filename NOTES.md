@@ -18,7 +18,9 @@
 4. Nobody is given more than they asked for, or less than they said they could use.
 5. Nobody is cut short or turned away unless a limit calls for it, and they're told which part set
    that limit.
-6. A request never loses anything to one that's ranked below it.
+6. Within one call of `allocate`, or one run of the command, a request never loses anything to one
+   that's ranked below it: adding or removing a request leaves each decision above it as it was.
+   What an earlier call granted is a promise, which a later request can't take whatever its rank.
 7. Turns and exposure are tallied exactly, in whole units.
 
 ## Other rules

@@ -93,6 +93,13 @@ test "a proposal holds the substitute's allowance" {
   expect verdicts(decisions) == "gala substituted, film refused"
 }
 
+test "a proposal outranks a lower request that asks for the substitute by name" {
+  var museum = family(0, 50, 0)
+  school = Request { ..ranked("school", 2, cranked(1, 1, 50)), machine: "copy" }
+  decisions = museum.allocate([school, ranked("gala", 1, cranked(9, 9, 50))])
+  expect verdicts(decisions) == "gala substituted, school refused"
+}
+
 test "a request for an original that names a replica is a mistake" {
   var museum = family(9, 9, 9)
   expect museum.allocate([

@@ -179,18 +179,28 @@ fn draw_request(edit rng: Rng, id: Str, machine: Machine) -> Request {
   }
 }
 
-fn compare_with_model(seed: u64) -> List<Decision> {
-  var rng = random.new(seed)
-  drawn = [
+fn draw_museum(edit rng: Rng) -> (List<Machine>, List<Request>) {
+  machines: List<Machine> = [
     draw_machine(edit rng, "a", ["b", "c"]),
     draw_machine(edit rng, "b", ["a", "c"]),
     draw_machine(edit rng, "c", []),
   ]
-  requests = List.filled_by(8, i => draw_request(edit rng, "r{i}", drawn[i % 3]))
-  var museum = Collection(drawn), machines = Map.of(drawn, each => (each.name, each))
-  decisions = museum.allocate(requests)
+  requests = List.filled_by(8, i => draw_request(edit rng, "r{i}", machines[i % 3]))
+  (machines, requests)
+}
 
-  in_order = [0, 1, 2].flat_map(rank => requests.filter(request => request.rank == rank))
+type CallSize = Int where 1 <= it <= 8
+
+fn compare_with_model(seed: u64, requests_per_call: CallSize = 8) -> List<Decision> {
+  var rng = random.new(seed)
+  (drawn, requests) = draw_museum(edit rng)
+  var museum = Collection(drawn), machines = Map.of(drawn, each => (each.name, each))
+  var decisions = List<Decision>(), in_order = List<Request>()
+  for call in requests.chunks(requests_per_call) {
+    decisions.append(museum.allocate(call))
+    in_order.append([0, 1, 2].flat_map(rank => call.filter(request => request.rank == rank)))
+  }
+
   expect decisions.map(decision => decision.request) == in_order
   for decision in decisions {
     expect decision == expected_decision(machines, decision.request)
@@ -201,6 +211,29 @@ fn compare_with_model(seed: u64) -> List<Decision> {
 }
 
 test "decisions match the model's" (seed: u64) { _ = compare_with_model(seed) }
+
+test "decisions match the model's over several calls" (seed: u64, requests_per_call: CallSize) {
+  _ = compare_with_model(seed, requests_per_call)
+}
+
+fn decide_afresh(machines: [Machine], requests: [Request]) -> List<Decision> {
+  var museum = Collection(machines)
+  museum.allocate(requests)
+}
+
+test "adding or removing a request leaves each decision above it as it was" (seed: u64) {
+  var rng = random.new(seed)
+  (machines, requests) = draw_museum(edit rng)
+  with_it = decide_afresh(machines, requests)
+  for at, extra in requests {
+    without_it = decide_afresh(machines, requests[..at] + requests[at + 1..])
+    above = requests[..at].filter(each => each.rank <= extra.rank)
+      + requests[at + 1..].filter(each => each.rank < extra.rank)
+    kept = with_it.filter(each => above.has(each.request))
+    expect kept.size == above.size
+    expect kept == without_it.filter(each => above.has(each.request))
+  }
+}
 
 test "the museums that are drawn lead to every verdict, often" {
   var decisions = List<Decision>()
