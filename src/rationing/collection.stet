@@ -9,6 +9,10 @@ import ./shortening
 
 pub type Collection { ledgers: Map<Text, Ledger> }
   claim every name, ledger in @ledgers { ledger.machine.name == name }
+  // Each substitute is another of the machines.
+  claim every name, ledger in @ledgers {
+    every other in ledger.machine.substitutes { other != name and @ledgers.has(other) }
+  }
 
 // A mistake in the machines or the requests. A request that can't be met isn't a mistake.
 pub type Mistake =
@@ -38,6 +42,8 @@ pub Mistake is Shown {
 }
 
 pub fn Collection.new(machines: [Machine]) -> Collection {
+  claim succeeds == rules.is_museum(machines)
+
   // Each machine is kept as it's described, with all that's booked for it.
   claim if succeeds {
     every machine in machines {
@@ -48,7 +54,19 @@ pub fn Collection.new(machines: [Machine]) -> Collection {
   }
 
   var ledgers = Map<Text, Ledger>()
-  for machine in machines {
+  for at, machine in machines {
+    invariant rules.are_distinct(machines[..at].map(each => each.name))
+    invariant every each in machines[..at] {
+      rules.has_valid_parts(each)
+        and ledgers.get(each.name) is some(ledger)
+        and ledger.machine == each
+        and ledger.granted.is_empty()
+    }
+
+    invariant every name, ledger in ledgers {
+      ledger.machine.name == name and machines[..at].has(ledger.machine)
+    }
+
     if ledgers.has(machine.name) { fail Mistake.repeated_machine(machine.name) }
     check_parts(machine)
     ledgers[machine.name] = Ledger(machine)
@@ -69,6 +87,7 @@ pub fn Collection.new(machines: [Machine]) -> Collection {
 // the order that they're given in. Every grant and proposed substitute counts against later
 // requests, in later calls too. If any request has a mistake, none is decided.
 pub fn Collection.allocate(edit self, requests: [Request]) -> List<Decision> {
+  claim succeeds == @can_decide(requests)
   claim if fails { identical(self, old self) }
   claim if succeeds { result.map(each => each.request) == by_rank(requests) }
 
@@ -117,7 +136,13 @@ spec fn Collection.has_room(self, decision: Decision) -> Bool {
 }
 
 spec fn Collection.is_well_formed(self, request: Request) -> Bool {
-  @ledgers.get(request.machine) is some(ledger) and rules.meets_requirement(ledger.machine, request)
+  @ledgers.get(request.machine) is some(ledger) and rules.will_do(ledger.machine, request)
+}
+
+// The requests have no mistake.
+spec fn Collection.can_decide(self, requests: [Request]) -> Bool {
+  rules.are_distinct(requests.map(request => request.id))
+    and every request in requests { @is_well_formed(request) }
 }
 
 // The machines are as they were `before`, and each ledger has gained just what the decisions give.
@@ -213,6 +238,8 @@ fn Collection.ledger(self, name: Str) -> read Ledger {
 
 // Outings are kept apart part by part, so a machine with no parts could be lent twice at once.
 fn check_parts(machine: Machine) {
+  claim succeeds == rules.has_valid_parts(machine)
+
   if not machine.has_any(:machine) { fail Mistake.no_parts(machine.name) }
   if first_repeat(machine.parts.map(part => part.name)) is some(name) {
     fail Mistake.repeated_part(machine.name, name)
@@ -220,9 +247,7 @@ fn check_parts(machine: Machine) {
 }
 
 fn Collection.check_requests(self, requests: [Request]) {
-  claim if succeeds {
-    every request in requests { @is_well_formed(request) }
-  }
+  claim succeeds == @can_decide(requests)
 
   if first_repeat(requests.map(request => request.id)) is some(id) {
     fail Mistake.repeated_request(id)
@@ -242,6 +267,8 @@ fn Collection.check_requests(self, requests: [Request]) {
 }
 
 fn first_repeat(names: [Text]) -> Text? {
+  claim (result is none) == rules.are_distinct(names)
+
   var seen = Set<Text>()
   for name in names {
     if not seen.add(name) { return name }

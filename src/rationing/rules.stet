@@ -106,8 +106,34 @@ pub spec fn meets_requirement(machine: Machine, request: Request) -> Bool {
     and not (request.requires == :this_machine and machine.name != request.machine)
 }
 
+// The requester would accept the machine, and it has something that the outing takes.
+pub spec fn will_do(machine: Machine, request: Request) -> Bool {
+  meets_requirement(machine, request)
+    and any part in machine.parts { involves(request.outing, part) }
+}
+
 // `a` has more turns a day than `b`, or as many and at least as many days.
 pub spec fn is_as_good(a: Outing, b: Outing) -> Bool {
   a.turns_per_day > b.turns_per_day
     or (a.turns_per_day == b.turns_per_day and a.dates.last >= b.dates.last)
+}
+
+pub spec fn are_distinct(names: [Text]) -> Bool {
+  every j in 0..names.size {
+    every i in 0..j { names[i] != names[j] }
+  }
+}
+
+pub spec fn has_valid_parts(machine: Machine) -> Bool {
+  are_distinct(machine.parts.map(part => part.name))
+    and any part in machine.parts { not part.is_paper }
+}
+
+// The machines have no mistake.
+pub spec fn is_museum(machines: [Machine]) -> Bool {
+  are_distinct(machines.map(machine => machine.name)) and every machine in machines {
+    has_valid_parts(machine) and every name in machine.substitutes {
+      name != machine.name and any other in machines { other.name == name }
+    }
+  }
 }
