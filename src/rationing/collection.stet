@@ -1,11 +1,13 @@
 // The library's front door. Make a Collection of the machines, and have it `allocate` the requests.
 import ./decision { Decision, Grant, Limit }
 import ./ledger { Ledger }
-import ./machine { Machine }
+import ./machine { Machine, Name }
 import ./outing { Outing }
 import ./request { Request }
 import ./rules
 import ./shortening
+
+part fairness
 
 pub type Collection { ledgers: Map<Text, Ledger> }
   claim every name, ledger in @ledgers { ledger.machine.name == name }
@@ -170,29 +172,25 @@ spec fn outings_given(decisions: [Decision], machine: Str) -> [Outing] {
 fn Collection.consider(self, request: Request) -> Decision {
   proved require @is_well_formed(request)
   claim result.request == request and @honors(result) and @has_room(result)
-
-  // The request gets the best that its own machine can bear, and goes elsewhere only if that's
-  // nothing.
-  claim shortening.is_best_fit(
-    if result.grant is some(grant) and grant.machine == request.machine {
-      grant.outing
-    } else {
-      none
-    },
-    @ledgers[request.machine],
-    request,
-  )
+  claim @is_due(result.grant, request)
+  claim (result.grant is none) == @has_run_out(request)
   claim result.limits.is_empty() == (result.verdict() == :granted)
 
   wanted = @ledger(request.machine)
   own = decide_with(wanted, request)
   if own.grant is not none { return own }
 
+  names = wanted.machine.substitutes
   var tried = List<Decision>()
-  for name in wanted.machine.substitutes {
+  for at, name in names {
     invariant every each in tried {
-      each.request == request and @honors(each) and @has_room(each)
+      each.request == request and @honors(each) and @is_best_on_its_machine(each.grant, request)
     }
+
+    invariant tried.first_where(each => each.grant?.outing == request.outing)?.grant?.machine
+      == names[..at].first_where(each => @can_lend(each, request.outing, request))
+    invariant tried.first_where(each => each.grant is not none)?.grant?.machine
+      == names[..at].first_where(each => @can_serve(each, request))
 
     other = @ledger(name)
     if request.accepts(other.machine) and other.machine.has_any(request.outing.takes) {
