@@ -137,14 +137,10 @@ spec fn Collection.has_room(self, decision: Decision) -> Bool {
   @ledgers.get(grant.machine) is some(ledger) and ledger.fits(grant.outing)
 }
 
-spec fn Collection.is_well_formed(self, request: Request) -> Bool {
-  @ledgers.get(request.machine) is some(ledger) and rules.will_do(ledger.machine, request)
-}
-
 // The requests have no mistake.
 spec fn Collection.can_decide(self, requests: [Request]) -> Bool {
   rules.are_distinct(requests.map(request => request.id))
-    and every request in requests { @is_well_formed(request) }
+    and every request in requests { @will_do(request.machine, request) }
 }
 
 // The machines are as they were `before`, and each ledger has gained just what the decisions give.
@@ -170,11 +166,11 @@ spec fn outings_given(decisions: [Decision], machine: Str) -> [Outing] {
 // Prefers the machine that's asked for, even if shortened, then the first substitute that can do
 // all of the outing, and then the first that can do enough of it.
 fn Collection.consider(self, request: Request) -> Decision {
-  proved require @is_well_formed(request)
+  proved require @will_do(request.machine, request)
   claim result.request == request and @honors(result) and @has_room(result)
   claim @is_due(result.grant, request)
   claim (result.grant is none) == @has_run_out(request)
-  claim result.limits.is_empty() == (result.verdict() == :granted)
+  claim @explains(result)
 
   wanted = @ledger(request.machine)
   own = decide_with(wanted, request)
@@ -184,7 +180,13 @@ fn Collection.consider(self, request: Request) -> Decision {
   var tried = List<Decision>()
   for at, name in names {
     invariant every each in tried {
-      each.request == request and @honors(each) and @is_best_on_its_machine(each.grant, request)
+      any done in names[..at] { @is_offer(each, done, request) }
+    }
+
+    invariant every done in names[..at] {
+      if @will_do(done, request) {
+        any each in tried { @is_offer(each, done, request) }
+      }
     }
 
     invariant tried.first_where(each => each.grant?.outing == request.outing)?.grant?.machine
@@ -203,16 +205,42 @@ fn Collection.consider(self, request: Request) -> Decision {
   if chosen is some(proposal) {
     Decision { ..proposal, limits: own.limits + proposal.limits }
   } else {
-    Decision { ..own, limits: own.limits + tried.flat_map(each => each.limits) }
+    others = tried.flat_map(each => each.limits)
+    prove every each in tried { each.limits.size > 0 and others.has(each.limits[0]) }
+    prove every name in names {
+      if @will_do(name, request) {
+        any limit in others { limit.machine == name }
+      }
+    }
+
+    prove own.limits[0].machine == request.machine
+    Decision { ..own, limits: own.limits + others }
   }
+}
+
+// The decision gives the best that this one machine can bear, and says what limits it.
+spec fn is_offer_of(decision: Decision, ledger: Ledger, request: Request) -> Bool {
+  best = decision.grant?.outing
+  decision.request == request
+    and (decision.grant is none or decision.grant?.machine == ledger.machine.name)
+    and shortening.is_best_fit(best, ledger, request)
+    and (best == request.outing) == decision.limits.is_empty()
+    and (best == request.outing or decision.limits.first()?.machine == ledger.machine.name)
+    and every limit in decision.limits {
+      limit.machine == ledger.machine.name
+        and shortening.is_real_limit(limit.obstacle, best, ledger, request)
+    }
+}
+
+spec fn Collection.is_offer(self, decision: Decision, machine: Name, request: Request) -> Bool {
+  @ledgers.get(machine) is some(ledger)
+    and rules.will_do(ledger.machine, request)
+    and is_offer_of(decision, ledger, request)
 }
 
 // What the decision would be if this were the only machine.
 fn decide_with(ledger: Ledger, request: Request) -> Decision {
-  claim result.request == request
-  claim if result.grant is some(grant) { grant.machine == ledger.machine.name }
-  claim shortening.is_best_fit(result.grant?.outing, ledger, request)
-  claim result.limits.is_empty() == (result.grant?.outing == request.outing)
+  claim is_offer_of(result, ledger, request)
 
   machine = ledger.machine.name
   best = shortening.best_fit(ledger, request)

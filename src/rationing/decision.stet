@@ -15,6 +15,12 @@ pub data Limit { machine: Name, obstacle: Obstacle }
 pub type Verdict = granted | shortened | substituted | refused
 
 pub fn Decision.verdict(self) -> Verdict {
+  spec is_own_machine = @grant?.machine == @request.machine
+
+  claim (result == :refused) == (@grant is none)
+  claim (result == :granted) == (is_own_machine and @grant?.outing == @request.outing)
+  claim (result == :shortened) == (is_own_machine and @grant?.outing != @request.outing)
+
   grant = @grant else return :refused
   if grant.machine != @request.machine { return :substituted }
   if grant.outing == @request.outing { :granted } else { :shortened }

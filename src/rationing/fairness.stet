@@ -1,15 +1,19 @@
 // What each requester is owed, in the words that the claims use. None of this runs.
 part of collection
 
+spec fn Collection.will_do(self, machine: Name, request: Request) -> Bool {
+  @ledgers.get(machine) is some(ledger) and rules.will_do(ledger.machine, request)
+}
+
 // The machine could go on this outing as things stand, and the requester would take that.
-spec fn Collection.can_lend(self, machine: Str, outing: Outing, request: Request) -> Bool {
+spec fn Collection.can_lend(self, machine: Name, outing: Outing, request: Request) -> Bool {
   @ledgers.get(machine) is some(ledger)
     and rules.will_do(ledger.machine, request)
     and rules.is_usable(outing, request)
     and ledger.fits(outing)
 }
 
-spec fn Collection.can_serve(self, machine: Str, request: Request) -> Bool {
+spec fn Collection.can_serve(self, machine: Name, request: Request) -> Bool {
   any outing: Outing { @can_lend(machine, outing, request) }
 }
 
@@ -42,4 +46,38 @@ spec fn Collection.is_due(self, grant: Grant?, request: Request) -> Bool {
 spec fn Collection.has_run_out(self, request: Request) -> Bool {
   not @can_serve(request.machine, request)
     and every name in @substitutes_for(request) { not @can_serve(name, request) }
+}
+
+// A decision has to account for the machine that was asked for, and for the substitute that was
+// given or, after a refusal, every one that would have done. One that does it all needs no account.
+spec fn Collection.fell_short(self, machine: Name, decision: Decision) -> Bool {
+  request = decision.request
+  if decision.grant is some(given) {
+    return if machine == given.machine {
+      given.outing != request.outing
+    } else {
+      machine == request.machine
+    }
+  }
+
+  machine == request.machine
+    or (@substitutes_for(request).has(machine) and @will_do(machine, request))
+}
+
+spec fn Collection.is_real(self, limit: Limit, decision: Decision) -> Bool {
+  given = if decision.grant?.machine == limit.machine { decision.grant?.outing } else { none }
+  @ledgers.get(limit.machine) is some(ledger)
+    and shortening.is_real_limit(limit.obstacle, given, ledger, decision.request)
+}
+
+// The decision names a real limit for each machine that fell short, and no other limits.
+spec fn Collection.explains(self, decision: Decision) -> Bool {
+  (every limit in decision.limits {
+    @is_real(limit, decision) and @fell_short(limit.machine, decision)
+  })
+    and every name: Name {
+      if @fell_short(name, decision) {
+        any limit in decision.limits { limit.machine == name }
+      }
+    }
 }

@@ -53,9 +53,24 @@ pub data Clash { other: Span, rest_days: RestDays }
 // The allowance's window that ends on `window_end` has too little left, as `used` is spoken for.
 pub data Shortfall { allowance: Allowance, window_end: DayNumber, used: i128 }
 
+// By the obstacle's own figures, the outing would cut into the rest or overdraw the window.
+pub spec fn Obstacle.rules_out(self, outing: Outing) -> Bool {
+  match @cause {
+    :rest(clash) => outing.dates.first <= clash.other.last + clash.rest_days
+      and clash.other.first <= outing.dates.last + clash.rest_days
+    :allowance(short) => {
+      from = short.window_end - short.allowance.window_days + 1
+      added = rules.wear_between(outing, short.allowance.measure, from, short.window_end)
+      added > 0 and short.used + added > short.allowance.limit
+    }
+  }
+}
+
 // Whether this obstacle, found for one outing, is also in the way of another that takes the same
 // parts.
 pub fn Obstacle.blocks(self, outing: Outing) -> Bool {
+  claim result == @rules_out(outing)
+
   match @cause {
     :rest(clash) => clash.other.days_apart(outing.dates) < clash.rest_days
     :allowance(short) => {
@@ -73,7 +88,7 @@ pub fn Ledger.new(take machine: Machine) -> Ledger { Ledger { machine } }
 // Returns the first part that can't bear the outing, or none if they all can.
 pub fn Ledger.obstacle(self, outing: Outing) -> Obstacle? {
   claim (result is none) == @fits(outing)
-  claim if result is some(found) { @is_true(found, outing) and found.blocks(outing) }
+  claim if result is some(found) { @is_true(found, outing) and found.rules_out(outing) }
 
   others = @machine.booked + @granted
   for part in @machine.parts {

@@ -88,21 +88,27 @@ fn longest_fit(ledger: Ledger, request: Request, turns_per_day: Units) -> Outing
   none
 }
 
+// The obstacle is true, and rules out something that the requester could use and would rather have
+// than `best`.
+pub spec fn is_real_limit(
+  obstacle: Obstacle,
+  best: Outing?,
+  ledger: Ledger,
+  request: Request,
+) -> Bool {
+  ledger.is_true(obstacle, request.outing) and any other: Outing {
+    rules.is_usable(other, request)
+      and obstacle.rules_out(other)
+      and not (best is some(outing) and rules.is_as_good(outing, other))
+  }
+}
+
 // Says why `best`, which `best_fit` returned, is no more than it is. That's what stops one more day
 // and what stops one more turn a day, or if there's no fit, what stops the least that's of use.
 pub fn limits(ledger: Ledger, request: Request, best: Outing?) -> List<Obstacle> {
   proved require is_best_fit(best, ledger, request)
   claim result.is_empty() == (best == request.outing)
-  claim every obstacle in result { ledger.is_true(obstacle, request.outing) }
-
-  // Each is in the way of something that the requester could use, and would rather have.
-  claim every obstacle in result {
-    any other: Outing {
-      rules.is_usable(other, request)
-        and obstacle.blocks(other)
-        and not (best is some(outing) and rules.is_as_good(outing, other))
-    }
-  }
+  claim every obstacle in result { is_real_limit(obstacle, best, ledger, request) }
 
   var denied = List<Outing>()
   if best is some(outing) {
