@@ -101,6 +101,9 @@ pub fn Collection.allocate(edit self, requests: [Request]) -> List<Decision> {
   // changes.
   claim if succeeds { @is_after(old self, result) }
 
+  // Nobody is cut short or turned away unless a limit calls for it, and they're told which.
+  claim if succeeds { (old self).are_fair_in_turn(result) }
+
   @check_requests(requests)
   var decisions = List<Decision>()
   ranked = by_rank(requests)
@@ -108,6 +111,7 @@ pub fn Collection.allocate(edit self, requests: [Request]) -> List<Decision> {
     invariant decisions.map(each => each.request) == ranked[..at]
     invariant @is_after(old self, decisions)
     invariant every decision in decisions { @honors(decision) }
+    invariant (old self).are_fair_in_turn(decisions)
 
     decision = @consider(request)
     if decision.grant is some(grant) { @book(grant) }
@@ -168,9 +172,7 @@ spec fn outings_given(decisions: [Decision], machine: Str) -> [Outing] {
 fn Collection.consider(self, request: Request) -> Decision {
   proved require @will_do(request.machine, request)
   claim result.request == request and @honors(result) and @has_room(result)
-  claim @is_due(result.grant, request)
-  claim (result.grant is none) == @has_run_out(request)
-  claim @explains(result)
+  claim @is_fair(result)
 
   wanted = @ledger(request.machine)
   own = decide_with(wanted, request)

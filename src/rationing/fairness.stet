@@ -81,3 +81,18 @@ spec fn Collection.explains(self, decision: Decision) -> Bool {
       }
     }
 }
+
+spec fn Collection.is_fair(self, decision: Decision) -> Bool {
+  @is_due(decision.grant, decision.request)
+    and (decision.grant is none) == @has_run_out(decision.request)
+    and @explains(decision)
+}
+
+// The decision is fair once the `earlier` ones are booked, and nothing else.
+spec fn Collection.is_fair_after(self, earlier: [Decision], decision: Decision) -> Bool {
+  any later: Collection { later.is_after(self, earlier) and later.is_fair(decision) }
+}
+
+spec fn Collection.are_fair_in_turn(self, decisions: [Decision]) -> Bool {
+  every at, decision in decisions { @is_fair_after(decisions[..at], decision) }
+}
