@@ -7,7 +7,7 @@ import ./request { Request }
 import ./rules
 import ./shortening
 
-part fairness
+part fairness, priority
 
 pub type Collection { ledgers: Map<Text, Ledger> }
   claim every name, ledger in @ledgers { ledger.machine.name == name }
@@ -91,7 +91,7 @@ pub fn Collection.new(machines: [Machine]) -> Collection {
 pub fn Collection.allocate(edit self, requests: [Request]) -> List<Decision> {
   claim succeeds == @can_decide(requests)
   claim if fails { identical(self, old self) }
-  claim if succeeds { result.map(each => each.request) == by_rank(requests) }
+  claim if succeeds { rules.is_ranking(result.map(each => each.request), requests) }
 
   claim if succeeds {
     every decision in result { @honors(decision) }
@@ -122,8 +122,7 @@ pub fn Collection.allocate(edit self, requests: [Request]) -> List<Decision> {
 }
 
 fn by_rank(requests: [Request]) -> List<Request> {
-  claim is_permutation(result, requests)
-  claim every i in 1..result.size { result[i - 1].rank <= result[i].rank }
+  claim rules.is_ranking(result, requests)
 
   requests.sorted_by(each => each.rank)
 }

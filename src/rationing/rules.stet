@@ -118,6 +118,16 @@ pub spec fn is_as_good(a: Outing, b: Outing) -> Bool {
     or (a.turns_per_day == b.turns_per_day and a.dates.last >= b.dates.last)
 }
 
+// Each request is there once, in order of rank, and ties are in the order that they were given.
+pub spec fn is_ranking(ranked: [Request], given: [Request]) -> Bool {
+  is_permutation(ranked, given) and every j in 0..ranked.size {
+    every i in 0..j {
+      ranked[i].rank < ranked[j].rank
+        or (ranked[i].rank == ranked[j].rank and appears_before(given, ranked[i], ranked[j]))
+    }
+  }
+}
+
 pub spec fn are_distinct(names: [Text]) -> Bool {
   every j in 0..names.size {
     every i in 0..j { names[i] != names[j] }
