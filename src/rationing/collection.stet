@@ -44,6 +44,7 @@ pub Mistake is Shown {
 }
 
 pub fn Collection.new(machines: [Machine]) -> Collection {
+  claim never panics
   claim succeeds == rules.is_museum(machines)
 
   // Each machine is kept as it's described, with all that's booked for it.
@@ -89,6 +90,11 @@ pub fn Collection.new(machines: [Machine]) -> Collection {
 // the order that they're given in. Every grant and proposed substitute counts against later
 // requests, in later calls too. If any request has a mistake, none is decided.
 pub fn Collection.allocate(edit self, requests: [Request]) -> List<Decision> {
+  // A tally could overflow only with trillions of outings, and `shortfall` halves a run of days, so
+  // it's never more than 23 calls deep.
+  claim never panics except [ledger.tally, ledger.shortfall, "deep recursion"]
+  claim terminates
+
   claim succeeds == @can_decide(requests)
   claim if fails { identical(self, old self) }
   claim if succeeds { rules.is_ranking(result.map(each => each.request), requests) }
@@ -260,6 +266,8 @@ fn Collection.book(edit self, grant: Grant) {
 }
 
 fn Collection.ledger(self, name: Str) -> read Ledger {
+  proved require @ledgers.has(name)
+
   @ledgers.get(name) else panic("every name has been checked")
 }
 

@@ -151,6 +151,8 @@ fn shortfall(
     every end in first_end..=last_end { not rules.overdraws(outing, others, part, allowance, end) }
   }
 
+  decreases last_end - first_end
+
   from = first_end - allowance.window_days + 1
   added = outing.wear(allowance.measure, from, last_end)
   if added == 0 { return none }
