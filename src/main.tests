@@ -71,6 +71,16 @@ test "a mistake in the input is reported, and nothing is decided" with scenarios
     expect run_changed(`"id": "film"`, `"id": "gala"`) == rejection(`two requests have the id gala`)
     expect run_changed(`"name": "Thomas 1865"`, `"name": "Thomas 1866"`)
       == rejection(`machine Thomas 1850 lists Thomas 1865, which isn't another machine`)
+    expect run_changed(`"name": "Thomas 1865"`, `"name": "Thomas 1850"`)
+      == rejection(`two machines are named Thomas 1850`)
+    expect run_changed(`"case"`, `"manual"`)
+      == rejection(`machine Thomas 1850 has two parts named manual`)
+    expect run_changed(`{ "name": "body" }`, ` `)
+      == rejection(`machine Thomas replica needs at least one part that isn't a paper`)
+    expect run_changed(`"machine": "Thomas 1850"`, `"machine": "thomas 1850"`)
+      == rejection(`request gala is for thomas 1850, which isn't a machine`)
+    expect run_changed(`"machine": "Thomas 1850"`, `"machine": "Thomas replica"`)
+      == rejection(`request carry study requires an original, but Thomas replica is a replica`)
   })
 }
 
