@@ -9,6 +9,9 @@
   cut only if that isn't enough. So a machine that's still resting on the first day isn't offered.
 - **When does travel count?** The way out counts on an outing's first day, and the way back on its
   last.
+- **Which part "set the limit" of a refusal?** The one that stops the least that's of use. That may
+  not stop the outing as it was asked: a long loan that runs into a booking can be told of a travel
+  allowance, which only a shorter loan, with both journeys in one window, would overdraw.
 
 ## Rules that must always hold
 1. No grant takes any part or paper beyond an allowance in any rolling window, counting past use,
@@ -35,7 +38,8 @@
   before its allowances, and the window that's reported is the earliest that would be overdrawn.
 - Of a part's allowances, the first in its list that's short is named. Of outings that clash, it's
   the first in `booked`, or else the first that was granted.
-- If both days and turns are cut, there's a limit for each, with the one for days first.
+- A shortened outing's limit is what stops one more day, or one more turn a day. If both days and
+  turns are cut, there's a limit for each, with the one for days first.
 - One mistake in the input leaves every request undecided. These are mistakes: a repeated machine
   name, request id, or part name within a machine; an unknown machine; a machine that's its own
   substitute; turns on an outing of only papers; a request for only the papers of a machine that has

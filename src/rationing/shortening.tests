@@ -45,6 +45,13 @@ test "a long loan may fit where a short one would travel too often" {
   expect fit([frame], asking("mill", Outing { ..visit(480, 520), km_each_way: 200 })).0 is none
 }
 
+test "a refusal names what stops the least that's of use, and not what stops the whole" {
+  parts: List<Part> = [Part { name: "case" }, limited("frame", :travel, 300, 30)]
+  loan = asking("mill", Outing { ..visit(480, 520), km_each_way: 200 })
+  expect fit(parts, loan) == (none, ["frame"])
+  expect fit(parts, Request { ..loan, min_days: 41 }) == (none, ["case"])
+}
+
 test "the largest number of turns is cut to the limit" {
   expect fit([gear], asking("mill", cranked(1, 2, Int.max_value()))).0 == cranked(1, 1, 100)
 }
