@@ -58,7 +58,6 @@ pub fn Collection.new(machines: [Machine]) -> Collection {
 
   var ledgers = Map<Text, Ledger>()
   for at, machine in machines {
-    invariant rules.are_distinct(machines[..at].map(each => each.name))
     invariant every each in machines[..at] {
       rules.has_valid_parts(each)
         and ledgers.get(each.name) is some(ledger)

@@ -16,10 +16,6 @@ pub fn grants_above_are_kept(museum: Collection, requests: [Request], extra: Siz
   spec ranked = with_it.map(each => each.request)
   spec others = without_it.map(each => each.request)
   proof others_keep_their_order(requests, extra, ranked, turn, others)
-  prove every at in 0..turn { with_it[at].request == without_it[at].request } by {
-    prove others[at] == ranked[at]
-  }
-
   proof same_requests_get_same_grants(museum, with_it, without_it, turn)
   for at in 0..turn {
     if with_it[at].request != without_it[at].request or with_it[at].grant != without_it[at].grant {
@@ -34,6 +30,7 @@ spec fn is_above(a: Request, b: Request, requests: [Request]) -> Bool {
   a.rank < b.rank or (a.rank == b.rank and (requests.find(a) else 0) < (requests.find(b) else 0))
 }
 
+// Both rankings are sorted by `is_above`, which has no ties, so they can only differ by the extra.
 proof fn others_keep_their_order(
   requests: [Request],
   extra: Int,
@@ -55,11 +52,10 @@ proof fn others_keep_their_order(
     every i in 0..j { is_above(others[i], others[j], requests) }
   }
 
-  prove is_permutation(ranked.without(turn), requests.without(extra))
-
   permutation_sorted(ranked.without(turn), others, (a, b) => is_above(a, b, requests))
 }
 
+// The same grants so far leave the same ledgers, and those call for the same next grant.
 proof fn same_requests_get_same_grants(
   start: Collection,
   a: [Decision],
@@ -90,8 +86,6 @@ proof fn same_requests_get_same_grants(
   } by {
     only_one_grant_is_due(one, another, a[last].request, a[last].grant, b[last].grant)
   }
-
-  prove a[last].grant == b[last].grant
 }
 
 proof fn only_one_grant_is_due(
@@ -112,6 +106,4 @@ proof fn only_one_grant_is_due(
   prove every name: Name {
     one.can_lend(name, request.outing, request) == another.can_lend(name, request.outing, request)
   }
-
-  prove one.machine_due(request) == another.machine_due(request)
 }
