@@ -55,30 +55,43 @@ All numbers are whole, and an unknown field is a mistake. Fields in bold are req
 ## The library
 It's in src/rationing/, and reads no files and no clock. Make a `Collection` of `Machine`s, and call
 `allocate` with a list of `Request`s to get a `Decision` for each. The collection remembers its
-grants from one call to the next. [examples/demo.stet](examples/demo.stet) is a whole program:
+grants from one call to the next, so ranks only compete within a call.
+[examples/demo.stet](examples/demo.stet) is a whole program:
 
     stet build examples/demo.stet -o tmp/demo && tmp/demo
 
 ## What's proved and what's tested
-These are proved of the library, whenever it returns an answer. The claims' terms are defined in
-[src/rationing/rules.stet](src/rationing/rules.stet).
+These are proved of `Collection.new` and `allocate`, for every input. The claims' main terms are
+defined in [rules.stet](src/rationing/rules.stet) and [fairness.stet](src/rationing/fairness.stet).
 - No grant or proposal takes a part beyond an allowance in any rolling window, counting all that's
   booked and all other grants. The tallies are exact.
 - Every grant leaves each part that it takes its rest days, before and after every other outing.
 - A request that requires an original is never given a replica, and one that requires
   `this_machine` is never given another.
 - Nobody is given more than they asked for, or less than the least that they could use.
-- Requests are decided in order of rank, each once. A call that fails changes nothing.
+- Requests are decided in order of rank, each once, and ties in the order given.
+- A request gets the machine that the four steps above call for, counting just what's booked and
+  what was granted before its turn. On that machine it gets the most turns a day, and then the most
+  days, that fit from its first day.
+- A request is refused exactly when nothing of use fits from its first day, either on its machine or
+  on any of that machine's substitutes that it accepts and that has something that it takes.
+- A decision names a limit for each machine that fell short, and for no other. Those are the machine
+  that was asked for, unless it does it all, a substitute that's shortened, and after a refusal
+  every substitute that would have done. Each limit names a real part with true figures, and rules
+  out something that the requester could use and would rather have from that machine.
+- Adding a request to a call, or removing one, changes no grant or refusal that's decided before it
+  in that call ([priority.stet](src/rationing/priority.stet)).
+- A call fails exactly when its machines or requests have a mistake, and then it changes nothing.
+- `allocate` always ends, and neither call panics, except that the tallying is checked at run time
+  for overflow and for the depth of its stack. An overflow would take trillions of outings. The
+  proofs say nothing of time or memory.
 
-These are proved of the step that decides one request. That `allocate` passes on that answer
-unchanged is only tested.
-- A request gets the most turns a day, and then the most days, that its own machine can bear from
-  its first day. It's sent elsewhere or refused only if nothing of use fits there.
-- A decision names a limit exactly when the request wasn't granted as it stood. Each limit that's
-  found for a machine names a real part with true figures, and does stand in the request's way.
-
-These are only tested: which substitute is chosen, that none is overlooked, which machines' limits a
-decision lists, the order of equal ranks, finding mistakes in the input, and the command's reading
-and printing. Whole decisions are compared with a day-by-day model on random museums. test/large.py
-runs 10,000 requests on 200 machines with 27 years of history, which takes about 4 seconds, and
-audits the grants of 20 of them.
+These are only tested:
+- Which limit is named when several are true, how many a machine gets and in what order, and that a
+  request leaves the limits of the decisions above it as they were. Whole decisions, limits and all,
+  are compared with a day-by-day model on random museums, in one call and over several.
+- The command: reading the JSON and its dates, printing the decisions, and its messages and exit
+  codes. The ranges of numbers, and the rules within one part, outing or request, are checked at run
+  time as each is read.
+- Speed. test/large.py runs 10,000 requests on 200 machines with 27 years of history, which takes
+  about 4 seconds, and audits the grants of 20 of them.
