@@ -52,6 +52,18 @@ test "a refusal names what stops the least that's of use, and not what stops the
   expect fit(parts, Request { ..loan, min_days: 41 }) == (none, ["case"])
 }
 
+test "a part that cuts the turns is named, wherever it is in the list" {
+  parts: List<Part> = [gear, limited("crank", :turns, 20, 1)]
+  expect fit(parts, asking("mill", cranked(1, 10, 30))) == (cranked(1, 5, 20), ["gear", "crank"])
+}
+
+test "a loan that's refused for a part's rest isn't blamed on travel that it has room for" {
+  frame = limited("frame", :travel, 300, 30)
+  loan = asking("mill", Outing { ..visit(510, 599), km_each_way: 200 })
+  expect fit([frame], loan) == (loan.outing, [])
+  expect fit([frame, Part { name: "case", rest_days: 14 }], loan) == (none, ["case"])
+}
+
 test "the largest number of turns is cut to the limit" {
   expect fit([gear], asking("mill", cranked(1, 2, Int.max_value()))).0 == cranked(1, 1, 100)
 }
