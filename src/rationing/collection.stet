@@ -208,19 +208,15 @@ fn Collection.consider(self, request: Request) -> Decision {
 
   chosen = tried.first_where(each => each.grant?.outing == request.outing)
     else tried.first_where(each => each.grant is not none)
+  spec own_offer = own
   if chosen is some(proposal) {
-    Decision { ..proposal, limits: own.limits + proposal.limits }
+    decision = Decision { ..proposal, limits: own.limits + proposal.limits }
+    proof proposal_is_explained(self, own_offer, proposal, decision)
+    decision
   } else {
-    others = tried.flat_map(each => each.limits)
-    prove every each in tried { each.limits.size > 0 and others.has(each.limits[0]) }
-    prove every name in names {
-      if @will_do(name, request) {
-        any limit in others { limit.machine == name }
-      }
-    }
-
-    prove own.limits[0].machine == request.machine
-    Decision { ..own, limits: own.limits + others }
+    decision = Decision { ..own, limits: own.limits + tried.flat_map(each => each.limits) }
+    proof refusal_is_explained(self, own_offer, tried, decision)
+    decision
   }
 }
 
@@ -232,6 +228,7 @@ spec fn is_offer_of(decision: Decision, ledger: Ledger, request: Request) -> Boo
     and shortening.is_best_fit(best, ledger, request)
     and (best == request.outing) == decision.limits.is_empty()
     and (best == request.outing or decision.limits.first()?.machine == ledger.machine.name)
+    and accounts_for(decision.limits, ledger.machine.name, best, request)
     and every limit in decision.limits {
       limit.machine == ledger.machine.name
         and shortening.is_real_limit(limit.obstacle, best, ledger, request)

@@ -64,20 +64,35 @@ spec fn Collection.fell_short(self, machine: Name, decision: Decision) -> Bool {
     or (@substitutes_for(request).has(machine) and @will_do(machine, request))
 }
 
+spec fn given_on(machine: Name, decision: Decision) -> Outing? {
+  if decision.grant?.machine == machine { decision.grant?.outing } else { none }
+}
+
 spec fn Collection.is_real(self, limit: Limit, decision: Decision) -> Bool {
-  given = if decision.grant?.machine == limit.machine { decision.grant?.outing } else { none }
+  given = given_on(limit.machine, decision)
   @ledgers.get(limit.machine) is some(ledger)
     and shortening.is_real_limit(limit.obstacle, given, ledger, decision.request)
 }
 
-// The decision names a real limit for each machine that fell short, and no other limits.
+// The machine's limits rule out everything that the requester would rather have than `given`. So no
+// part that's left unnamed can be all that stands in the way.
+spec fn accounts_for(limits: [Limit], machine: Name, given: Outing?, request: Request) -> Bool {
+  every other: Outing {
+    if shortening.would_rather(other, given, request) {
+      any limit in limits { limit.machine == machine and limit.obstacle.rules_out(other) }
+    }
+  }
+}
+
+// The decision's limits are real, and account for each machine that fell short and for no other.
 spec fn Collection.explains(self, decision: Decision) -> Bool {
   (every limit in decision.limits {
     @is_real(limit, decision) and @fell_short(limit.machine, decision)
   })
     and every name: Name {
       if @fell_short(name, decision) {
-        any limit in decision.limits { limit.machine == name }
+        (any limit in decision.limits { limit.machine == name })
+          and accounts_for(decision.limits, name, given_on(name, decision), decision.request)
       }
     }
 }
@@ -95,4 +110,78 @@ spec fn Collection.is_fair_after(self, earlier: [Decision], decision: Decision) 
 
 spec fn Collection.are_fair_in_turn(self, decisions: [Decision]) -> Bool {
   every at, decision in decisions { @is_fair_after(decisions[..at], decision) }
+}
+
+// Each offer accounts for its own machine, so their limits together account for both.
+proof fn proposal_is_explained(
+  museum: Collection,
+  own: Decision,
+  proposal: Decision,
+  decision: Decision,
+) {
+  spec request = decision.request
+
+  require museum.is_offer(own, request.machine, request), own.grant is none
+  require proposal.grant is some(given) and museum.is_offer(proposal, given.machine, request)
+  require decision.grant == proposal.grant, decision.limits == own.limits + proposal.limits
+
+  claim museum.explains(decision)
+
+  prove proposal.grant?.machine != request.machine
+  prove every limit in own.limits { decision.limits.has(limit) }
+  prove every limit in proposal.limits { decision.limits.has(limit) }
+  prove accounts_for(decision.limits, request.machine, none, request)
+  prove if proposal.grant is some(given) {
+    accounts_for(decision.limits, given.machine, given.outing, request)
+  }
+}
+
+// Likewise for a refusal, where every substitute that would have done has been tried.
+proof fn refusal_is_explained(
+  museum: Collection,
+  own: Decision,
+  tried: [Decision],
+  decision: Decision,
+) {
+  spec request = decision.request
+  spec names = museum.substitutes_for(request)
+  spec others = tried.flat_map(each => each.limits)
+
+  require museum.is_offer(own, request.machine, request), own.grant is none
+  require every each in tried {
+    each.grant is none and any name in names { museum.is_offer(each, name, request) }
+  }
+
+  require every name in names {
+    if museum.will_do(name, request) {
+      any each in tried { museum.is_offer(each, name, request) }
+    }
+  }
+
+  require decision.grant is none, decision.limits == own.limits + others
+
+  claim museum.explains(decision)
+
+  prove every limit in own.limits { decision.limits.has(limit) }
+  prove every each in tried {
+    every limit in each.limits { others.has(limit) and decision.limits.has(limit) }
+  }
+
+  prove every each in tried { each.limits.size > 0 and decision.limits.has(each.limits[0]) }
+  prove every limit in others {
+    museum.is_real(limit, decision) and museum.fell_short(limit.machine, decision)
+  }
+
+  prove every name in names {
+    if museum.will_do(name, request) {
+      any limit in decision.limits { limit.machine == name }
+    }
+  }
+
+  prove every name in names {
+    if museum.will_do(name, request) { accounts_for(decision.limits, name, none, request) }
+  }
+
+  prove accounts_for(decision.limits, request.machine, none, request)
+  prove own.limits[0].machine == request.machine
 }

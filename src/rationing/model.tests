@@ -235,6 +235,28 @@ test "adding or removing a request leaves each decision above it as it was" (see
   }
 }
 
+// The machine without the allowances and the rest of the parts that the limits don't name.
+fn with_named_parts(machine: Machine, limits: [Limit]) -> Machine {
+  parts = machine.parts.map(part => if limits.any(limit => limit.obstacle.part == part.name) {
+    part
+  } else {
+    Part { name: part.name, is_paper: part.is_paper }
+  })
+
+  Machine { ..machine, parts }
+}
+
+test "lifting the limits of every part that isn't named would give nothing more" (seed: u64) {
+  var rng = random.new(seed)
+  for _ in 0..20 {
+    machine = draw_machine(edit rng, "a", [])
+    request = draw_request(edit rng, "r", machine)
+    decision = decide_afresh([machine], [request])[0]
+    lifted = with_named_parts(machine, decision.limits)
+    expect decide_afresh([lifted], [request])[0].grant == decision.grant
+  }
+}
+
 test "the museums that are drawn lead to every verdict, often" {
   var decisions = List<Decision>()
   for seed in 0..300 { decisions.append(compare_with_model(u64(seed))) }

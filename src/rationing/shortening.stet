@@ -88,8 +88,12 @@ fn longest_fit(ledger: Ledger, request: Request, turns_per_day: Units) -> Outing
   none
 }
 
-// The obstacle is true, and rules out something that the requester could use and would rather have
-// than `best`.
+// The requester could use `other`, and would rather have it than `best`.
+pub spec fn would_rather(other: Outing, best: Outing?, request: Request) -> Bool {
+  rules.is_usable(other, request) and not (best is some(outing) and rules.is_as_good(outing, other))
+}
+
+// The obstacle is true, and rules out something that the requester would rather have than `best`.
 pub spec fn is_real_limit(
   obstacle: Obstacle,
   best: Outing?,
@@ -97,9 +101,7 @@ pub spec fn is_real_limit(
   request: Request,
 ) -> Bool {
   ledger.is_true(obstacle, request.outing) and any other: Outing {
-    rules.is_usable(other, request)
-      and obstacle.rules_out(other)
-      and not (best is some(outing) and rules.is_as_good(outing, other))
+    would_rather(other, best, request) and obstacle.rules_out(other)
   }
 }
 
@@ -109,6 +111,11 @@ pub fn limits(ledger: Ledger, request: Request, best: Outing?) -> List<Obstacle>
   proved require is_best_fit(best, ledger, request)
   claim result.is_empty() == (best == request.outing)
   claim every obstacle in result { is_real_limit(obstacle, best, ledger, request) }
+  claim every other: Outing {
+    if would_rather(other, best, request) {
+      any obstacle in result { obstacle.rules_out(other) }
+    }
+  }
 
   var denied = List<Outing>()
   if best is some(outing) {
