@@ -9,9 +9,6 @@
   cut only if that isn't enough. So a machine that's still resting on the first day isn't offered.
 - **When does travel count?** The way out counts on an outing's first day, and the way back on its
   last.
-- **Which part "set the limit" of a refusal?** The one that stops the least that's of use. That may
-  not stop the outing as it was asked: a long loan that runs into a booking can be told of a travel
-  allowance, which only a shorter loan, with both journeys in one window, would overdraw.
 
 ## Rules that must always hold
 1. No grant takes any part or paper beyond an allowance in any rolling window, counting past use,
@@ -20,7 +17,7 @@
 3. A request that requires the original is never given a replica.
 4. Nobody is given more than they asked for, or less than they said they could use.
 5. Nobody is cut short or turned away unless a limit calls for it, and they're told which part set
-   that limit.
+   that limit. The limits that are named rule out all that they'd rather have had from that machine.
 6. Within one call of `allocate`, or one run of the command, a request never loses anything to one
    that's ranked below it: adding or removing a request leaves each decision above it as it was.
    What an earlier call granted is a promise, which a later request can't take whatever its rank.
@@ -38,8 +35,11 @@
   before its allowances, and the window that's reported is the earliest that would be overdrawn.
 - Of a part's allowances, the first in its list that's short is named. Of outings that clash, it's
   the first in `booked`, or else the first that was granted.
-- A shortened outing's limit is what stops one more day, or one more turn a day. If both days and
-  turns are cut, there's a limit for each, with the one for days first.
+- A shortened outing's limits are what stops more days, and then what stops more turns a day even
+  over fewer days. A refusal's are what stops every length, with the fewest turns that are of use.
+- Each of those takes one limit, unless travel stops only some lengths: a short loan may have both
+  journeys in one window, while a long one runs into a booking. Then as many are named as it takes,
+  with none to spare, and the one for the shortest comes first.
 - One mistake in the input leaves every request undecided. These are mistakes: a repeated machine
   name, request id, or part name within a machine; an unknown machine; a machine that's its own
   substitute; turns on an outing of only papers; a request for only the papers of a machine that has

@@ -79,6 +79,7 @@ defined in [rules.stet](src/rationing/rules.stet) and [fairness.stet](src/ration
   that was asked for, unless it does it all, a substitute that's shortened, and after a refusal
   every substitute that would have done. Each limit names a real part with true figures, and rules
   out something that the requester could use and would rather have from that machine.
+  Together, a machine's limits rule out all such outings.
 - Adding a request to a call, or removing one, changes no grant or refusal that's decided before it
   in that call ([priority.stet](src/rationing/priority.stet)).
 - A call fails exactly when its machines or requests have a mistake, and then it changes nothing.
@@ -87,9 +88,10 @@ defined in [rules.stet](src/rationing/rules.stet) and [fairness.stet](src/ration
   proofs say nothing of time or memory.
 
 These are only tested:
-- Which limit is named when several are true, how many a machine gets and in what order, and that a
-  request leaves the limits of the decisions above it as they were. Whole decisions, limits and all,
-  are compared with a day-by-day model on random museums, in one call and over several.
+- Which limits are named when several would do, their order, that none is to spare among those for
+  days, for turns or for a refusal, and that a request leaves the limits of the decisions above it
+  as they were. Whole decisions, limits and all, are compared with a day-by-day model on random
+  museums, in one call and over several.
 - The command: reading the JSON and its dates, printing the decisions, and its messages and exit
   codes. The ranges of numbers, and the rules within one part, outing or request, are checked at run
   time as each is read.

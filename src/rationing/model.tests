@@ -84,25 +84,52 @@ fn choices(request: Request) -> List<Outing> {
   found
 }
 
-// What the machine can offer, and what stops one more day and then one more turn. If it can offer
-// nothing, the limit is what stops the least that's of use.
+fn stops(limit: Limit, machine: Machine, outing: Outing) -> Bool {
+  machine.parts.any(
+    part => part.name == limit.obstacle.part
+      and causes(machine, part, outing).has(limit.obstacle.cause)
+  )
+}
+
+fn stop_all(limits: [Limit], machine: Machine, outings: [Outing]) -> Bool {
+  outings.all(outing => limits.any(limit => stops(limit, machine, outing)))
+}
+
+// Goes through the denied outings, which have the longest first. Each that isn't yet accounted for
+// adds its first limit at the front, and the limits that are then to spare are dropped.
+fn limits_for(machine: Machine, denied: [Outing]) -> List<Limit> {
+  var found = List<Limit>()
+  for at, outing in denied {
+    if stop_all(found, machine, [outing]) { continue }
+    found.insert(0, first_limit(machine, outing) else panic("it was denied"))
+    while found.size > 1 and stop_all(found[..1] + found[2..], machine, denied[..at]) {
+      _ = found.remove(1)
+    }
+  }
+
+  for at in 0..found.size {
+    expect not stop_all(found[..at] + found[at + 1..], machine, denied)
+  }
+
+  found
+}
+
+// What the machine can offer, and what stops more days and then more turns. If it can offer
+// nothing, the limits are what stops every length, with the fewest turns that are of use.
 fn offer(machine: Machine, request: Request) -> Decision {
   usable = choices(request)
   best = usable.first_where(each => first_limit(machine, each) is none)
-  denied: List<Outing> = if best is some(outing) {
-    longer = Outing { ..outing, dates: Span { ..outing.dates, last: outing.dates.last + 1 } }
-    usable.filter(each => each == longer) + usable.filter(
-      each => each.dates == outing.dates and each.turns_per_day == outing.turns_per_day + 1
-    )
+  limits = if best is some(outing) {
+    turns = outing.turns_per_day
+    last = outing.dates.last
+    longer = usable.filter(each => each.turns_per_day == turns and each.dates.last > last)
+    harder = usable.filter(each => each.turns_per_day == turns + 1 and each.dates.last <= last)
+    limits_for(machine, longer) + limits_for(machine, harder)
   } else {
-    usable.last_items(1)
+    limits_for(machine, usable.filter(each => each.turns_per_day == usable.last()?.turns_per_day))
   }
 
-  Decision {
-    request,
-    grant: best.map(outing => Grant { machine: machine.name, outing }),
-    limits: denied.filter_map(each => first_limit(machine, each)),
-  }
+  Decision { request, grant: best.map(outing => Grant { machine: machine.name, outing }), limits }
 }
 
 fn expected_decision(machines: Map<Name, Machine>, request: Request) -> Decision {

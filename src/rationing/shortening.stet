@@ -1,7 +1,7 @@
 // Finds how much of a request one machine can bear.
 import ./ledger { Ledger, Obstacle }
 import ./outing { Outing, Units }
-import ./request { Request }
+import ./request { Days, Request }
 import ./rules
 
 // `best` is usable and fits, and nothing better does. It's none only if nothing usable fits.
@@ -105,8 +105,8 @@ pub spec fn is_real_limit(
   }
 }
 
-// Says why `best`, which `best_fit` returned, is no more than it is. That's what stops one more day
-// and what stops one more turn a day, or if there's no fit, what stops the least that's of use.
+// Says why `best`, which `best_fit` returned, is no more than it is. That's what stops more days
+// and then what stops more turns a day, or if there's no fit, what stops everything that's of use.
 pub fn limits(ledger: Ledger, request: Request, best: Outing?) -> List<Obstacle> {
   proved require is_best_fit(best, ledger, request)
   claim result.is_empty() == (best == request.outing)
@@ -117,17 +117,121 @@ pub fn limits(ledger: Ledger, request: Request, best: Outing?) -> List<Obstacle>
     }
   }
 
-  var denied = List<Outing>()
-  if best is some(outing) {
-    days = outing.dates.days()
-    turns = outing.turns_per_day
-    if days < request.outing.dates.days() { denied.push(request.cut_to(days + 1, turns)) }
-    if turns < request.outing.turns_per_day { denied.push(request.cut_to(days, turns + 1)) }
-  } else {
-    denied.push(request.cut_to(request.min_days, request.fewest_turns()))
+  asked = request.outing.dates.days()
+  outing =
+    best else return obstacles(ledger, request, request.min_days, asked, request.fewest_turns())
+
+  days = outing.dates.days()
+  turns = outing.turns_per_day
+  var found = List<Obstacle>()
+  if days < asked {
+    found.append(obstacles(ledger, request, days + 1, asked, turns))
   }
 
-  // So the panic can't happen.
-  prove every outing in denied { not ledger.fits(outing) }
-  denied.map(outing => ledger.obstacle(outing) else panic("more than the best fit doesn't fit"))
+  if turns < request.outing.turns_per_day {
+    found.append(obstacles(ledger, request, request.min_days, days, turns + 1))
+  }
+
+  found
+}
+
+// The requester could use `other`, which has `fewest` to `most` days and at least `turns` a day.
+spec fn is_among(other: Outing, request: Request, fewest: Int, most: Int, turns: Int) -> Bool {
+  rules.is_usable(other, request)
+    and fewest <= other.dates.days() <= most
+    and other.turns_per_day >= turns
+}
+
+// An obstacle, and the longest outing that it's needed to rule out.
+data Bar { obstacle: Obstacle, longest: Outing }
+
+// Returns obstacles that together rule out every length from `fewest` to `most` days, with none to
+// spare, and the one for the shortest first. One is enough unless travel stops only some lengths.
+fn obstacles(
+  ledger: Ledger,
+  request: Request,
+  fewest: Days,
+  most: Days,
+  turns: Units,
+) -> List<Obstacle> {
+  proved require request.min_days <= fewest <= most <= request.outing.dates.days()
+  proved require request.fewest_turns() <= turns <= request.outing.turns_per_day
+  proved require every other: Outing {
+    if is_among(other, request, fewest, most, turns) { not ledger.fits(other) }
+  }
+
+  claim not result.is_empty()
+  claim every obstacle in result {
+    ledger.is_true(obstacle, request.outing) and any other: Outing {
+      is_among(other, request, fewest, most, turns) and obstacle.rules_out(other)
+    }
+  }
+
+  claim every other: Outing {
+    if is_among(other, request, fewest, most, turns) {
+      any obstacle in result { obstacle.rules_out(other) }
+    }
+  }
+
+  // Usually what stops the shortest stops them all, which saves going through the lengths.
+  shortest = request.cut_to(fewest, turns)
+  whole = request.cut_to(most, turns)
+  prove is_among(shortest, request, fewest, most, turns)
+  if ledger.obstacle(shortest) is some(obstacle) and obstacle.blocks(whole) {
+    proof rules_out_all_between(obstacle, request, shortest, whole)
+    return [obstacle]
+  }
+
+  var bars = List<Bar>()
+  for days in reverse fewest..most + 1 {
+    invariant days > most or not bars.is_empty()
+    invariant every bar in bars {
+      ledger.is_true(bar.obstacle, request.outing)
+        and is_among(bar.longest, request, days, most, turns)
+        and bar.longest.turns_per_day == turns
+        and bar.obstacle.rules_out(bar.longest)
+    }
+
+    invariant every j in 0..bars.size {
+      every i in 0..j { bars[j].longest.dates.last <= bars[i].longest.dates.last }
+    }
+
+    invariant every other: Outing {
+      if is_among(other, request, days, most, turns) {
+        any bar in bars {
+          other.dates.last <= bar.longest.dates.last and bar.obstacle.rules_out(other)
+        }
+      }
+    }
+
+    outing = request.cut_to(days, turns)
+    if bars.last() is some(bar) and bar.obstacle.blocks(outing) {
+      proof rules_out_all_between(bar.obstacle, request, outing, outing)
+      continue
+    }
+
+    prove is_among(outing, request, fewest, most, turns)
+    obstacle = ledger.obstacle(outing) else panic("more than the best fit doesn't fit")
+
+    // If it also stops an earlier bar's longest outing, it stops all between, and takes their
+    // place.
+    needed = bars.find_where(each => obstacle.blocks(each.longest)) else bars.size
+    longest = bars.get(needed)?.longest else outing
+    proof rules_out_all_between(obstacle, request, outing, longest)
+    bars.truncate(needed)
+    bars.push(Bar { obstacle, longest })
+  }
+
+  bars.reversed().map(bar => bar.obstacle)
+}
+
+// The lengths that an obstacle rules out have no gaps, and more turns never get past it.
+proof fn rules_out_all_between(obstacle: Obstacle, request: Request, a: Outing, b: Outing) {
+  require rules.is_usable(a, request), rules.is_usable(b, request)
+  require obstacle.rules_out(a), obstacle.rules_out(b), a.turns_per_day == b.turns_per_day
+  claim every other: Outing {
+    if is_among(other, request, a.dates.days(), b.dates.days(), a.turns_per_day) {
+      obstacle.rules_out(other)
+    }
+  }
 }

@@ -45,11 +45,16 @@ test "a long loan may fit where a short one would travel too often" {
   expect fit([frame], asking("mill", Outing { ..visit(480, 520), km_each_way: 200 })).0 is none
 }
 
-test "a refusal names what stops the least that's of use, and not what stops the whole" {
+test "a refusal names what stops the short loans, and what stops the long ones" {
   parts: List<Part> = [Part { name: "case" }, limited("frame", :travel, 300, 30)]
   loan = asking("mill", Outing { ..visit(480, 520), km_each_way: 200 })
-  expect fit(parts, loan) == (none, ["frame"])
+  expect fit(parts, loan) == (none, ["frame", "case"])
   expect fit(parts, Request { ..loan, min_days: 41 }) == (none, ["case"])
+}
+
+test "a limit isn't named if another rules out all that it does" {
+  parts: List<Part> = [gear, Part { name: "case", rest_days: 14 }]
+  expect fit(parts, asking("mill", cranked(510, 599, 30))) == (none, ["case"])
 }
 
 test "a part that cuts the turns is named, wherever it is in the list" {
