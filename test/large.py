@@ -20,11 +20,15 @@ DAILY = {
 rng = random.Random(1)
 
 
-def run(title, machines, requests):
+def run(title, machines, requests, timeout=None):
     source = json.dumps({"machines": machines, "requests": requests}).encode()
     began = time.monotonic()
     output = subprocess.run(
-        [os.environ["PROGRAM"], "--json", "-"], input=source, stdout=subprocess.PIPE, check=True
+        [os.environ["PROGRAM"], "--json", "-"],
+        input=source,
+        stdout=subprocess.PIPE,
+        check=True,
+        timeout=timeout,
     ).stdout
     decisions = json.loads(output)
     verdicts = collections.Counter(each["verdict"] for each in decisions)
@@ -123,6 +127,15 @@ for title, sizes in [
     decisions = run(title, machines, requests)
     for machine in machines[:20]:
         audit(machine, decisions)
+
+# A diary that's kept with the newest entry first. This takes under a second, but minutes if a loan is
+# cut back past one booking at a time.
+booked = [draw_outing(day, 1) for day in reversed(range(PAST + 2 * 365))]
+diary = {"name": "mill", "kind": "original", "parts": [{"name": "gear"}], "booked": booked}
+loan = {"rank": 1, "purpose": "exhibition", "machine": "mill", "outing": draw_outing(PAST, 2 * 365)}
+loans = [{"id": f"r{i}", **loan} for i in range(3000)]
+decisions = run("bookings with the newest first, 3,000 loans", [diary], loans, timeout=30)
+assert all(each["verdict"] == "refused" for each in decisions)
 
 # The longest outing, the longest window and the largest numbers that can be written.
 MOST = 2**63 - 1
