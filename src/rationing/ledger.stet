@@ -120,6 +120,13 @@ pub fn Ledger.grant(edit self, outing: Outing) -> Obstacle? {
 }
 
 fn clash(others: [Outing], part: Part, outing: Outing) -> Clash? {
+  // No clash begins earlier, so this one rules out every shorter outing that any of them does.
+  claim every other in others {
+    if part.goes_with(other.takes) and other.dates.days_apart(outing.dates) < part.rest_days {
+      result is some(found) and found.other.first <= other.dates.first
+    }
+  }
+
   found = try others.first_where(
     other => part.goes_with(other.takes) and other.dates.days_apart(outing.dates) < part.rest_days
   )

@@ -262,6 +262,20 @@ test "adding or removing a request leaves each decision above it as it was" (see
   }
 }
 
+// The search goes from one obstacle to the next, so this also keeps the order from lengthening it.
+test "the order of the bookings changes no decision, and no limit" (seed: u64) {
+  var rng = random.new(seed)
+  (drawn, requests) = draw_museum(edit rng)
+  var machines = copy drawn
+  for edit machine in machines {
+    machine.booked.append(List.filled_by(4, _ => draw_outing(edit rng)))
+  }
+
+  as_drawn = decide_afresh(machines, requests)
+  for edit machine in machines { rng.shuffle(edit machine.booked) }
+  expect decide_afresh(machines, requests) == as_drawn
+}
+
 // The machine without the allowances and the rest of the parts that the limits don't name.
 fn with_named_parts(machine: Machine, limits: [Limit]) -> Machine {
   parts = machine.parts.map(part => if limits.any(limit => limit.obstacle.part == part.name) {
