@@ -34,7 +34,7 @@
 - If several parts stand in the way, the first in the machine's list is named. Its rest is looked at
   before its allowances, and the window that's reported is the earliest that would be overdrawn.
 - Of a part's allowances, the first in its list that's short is named. Of outings that clash, it's
-  the first in `booked`, or else the first that was granted.
+  the one that begins first, and then the one that ends first. The order of `booked` doesn't matter.
 - A shortened outing's limits are what stops more days, and then what stops more turns a day even
   over fewer days. A refusal's are what stops every length, with the fewest turns that are of use.
 - Each of those takes one limit, unless travel stops only some lengths: a short loan may have both

@@ -127,9 +127,10 @@ fn clash(others: [Outing], part: Part, outing: Outing) -> Clash? {
     }
   }
 
-  found = try others.first_where(
+  clashing = others.filter(
     other => part.goes_with(other.takes) and other.dates.days_apart(outing.dates) < part.rest_days
   )
+  found = try clashing.min_by(other => (other.dates.first, other.dates.last))
   Clash { other: found.dates, rest_days: part.rest_days }
 }
 

@@ -92,11 +92,11 @@ test "of several parts in the way, the first in the machine's list is named" {
   expect Ledger(original("mill", [case, gear], [visit(0, 0)])).obstacle(outing)?.part == "case"
 }
 
-test "a part's rest is named before its allowances, with the first clash that was booked" {
+test "a part's rest is named before its allowances, with the earliest clash" {
   gear = Part { ..limited("gear", :turns, 5, 10), rest_days: 3 }
   ledger = Ledger(original("mill", [gear], [visit(7, 7), visit(3, 3)]))
   expect ledger.obstacle(cranked(5, 5, 6))?.cause
-    == :rest(Clash { other: Span { first: 7, last: 7 }, rest_days: 3 })
+    == :rest(Clash { other: Span { first: 3, last: 3 }, rest_days: 3 })
 }
 
 test "a part's first allowance that's short is named, with its earliest window" {

@@ -34,11 +34,11 @@ fn used_in_window(outings: [Outing], part: Part, allowance: Allowance, end: Int)
   total
 }
 
-// All that keeps the part from the outing: its rest, and then each allowance's windows by date.
+// All that keeps the part from the outing: its rest, and then each allowance, all by date.
 fn causes(machine: Machine, part: Part, outing: Outing) -> List<Cause> {
   var found = List<Cause>()
   if not is_out(part, outing, outing.dates.first) { return found }
-  for other in machine.booked {
+  for other in machine.booked.sorted_by(each => (each.dates.first, each.dates.last)) {
     for day in outing.dates.first - part.rest_days..=outing.dates.last + part.rest_days {
       if is_out(part, other, day) {
         found.push(:rest(Clash { other: other.dates, rest_days: part.rest_days }))
