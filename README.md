@@ -53,9 +53,13 @@ All numbers are whole, and an unknown field is a mistake. Fields in bold are req
 4. Otherwise it's **refused**.
 
 ## The library
-It's in src/rationing/, and reads no files and no clock. Make a `Collection` of `Machine`s, and call
-`allocate` with a list of `Request`s to get a `Decision` for each. The collection remembers its
-grants from one call to the next, so ranks only compete within a call.
+In your own project, run `stet add DIR museum/rationing`, where DIR is this folder, and then
+`import museum/rationing`. [rationing.stet](rationing.stet) lists its types, and its code is in
+src/rationing/. It reads no files and no clock.
+
+Make a `Collection` of `Machine`s, and call `allocate` with a list of `Request`s to get a `Decision`
+for each. The collection remembers its grants from one call to the next, so ranks only compete
+within a call.
 [examples/demo.stet](examples/demo.stet) is a whole program:
 
     stet build examples/demo.stet -o tmp/demo && tmp/demo

@@ -1,9 +1,5 @@
 // Uses the library without the command: a gala asks for more turns than the gear has left.
-import ../src/rationing/collection { Collection }
-import ../src/rationing/machine { Allowance, Machine, Part }
-import ../src/rationing/outing { Outing }
-import ../src/rationing/request { Request }
-import ../src/rationing/span { Span }
+import ../rationing { Allowance, Collection, Machine, Outing, Part, Request, Span }
 
 fn turning(dates: Str, turns_per_day: u16) -> Outing {
   Outing { dates: Span.read(dates) else panic("that's a date"), turns_per_day }

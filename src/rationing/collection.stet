@@ -1,4 +1,4 @@
-// The library's front door. Make a Collection of the machines, and have it `allocate` the requests.
+// The machines and their ledgers, and how the requests are shared among them.
 import ./decision { Decision, Grant, Limit }
 import ./ledger { Ledger }
 import ./machine { Machine, Name }
@@ -43,7 +43,7 @@ pub Mistake is Shown {
   }
 }
 
-pub fn Collection.new(machines: [Machine]) -> Collection {
+pub fn Collection.new(machines: [Machine]) -> Collection fails Mistake {
   claim never panics
   claim succeeds == rules.is_museum(machines)
 
@@ -88,7 +88,7 @@ pub fn Collection.new(machines: [Machine]) -> Collection {
 // Decides the requests in order of rank, and returns the decisions in that order. Equal ranks keep
 // the order that they're given in. Every grant and proposed substitute counts against later
 // requests, in later calls too. If any request has a mistake, none is decided.
-pub fn Collection.allocate(edit self, requests: [Request]) -> List<Decision> {
+pub fn Collection.allocate(edit self, requests: [Request]) -> List<Decision> fails Mistake {
   // A tally could overflow only with trillions of outings, and `shortfall` halves a run of days, so
   // it's never more than 23 calls deep.
   claim never panics except [ledger.tally, ledger.shortfall, "deep recursion"]
