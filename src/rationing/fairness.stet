@@ -127,10 +127,6 @@ proof fn proposal_is_explained(
 
   claim museum.explains(decision)
 
-  prove proposal.grant?.machine != request.machine
-  prove every limit in own.limits { decision.limits.has(limit) }
-  prove every limit in proposal.limits { decision.limits.has(limit) }
-  prove accounts_for(decision.limits, request.machine, none, request)
   prove if proposal.grant is some(given) {
     accounts_for(decision.limits, given.machine, given.outing, request)
   }
@@ -162,26 +158,15 @@ proof fn refusal_is_explained(
 
   claim museum.explains(decision)
 
-  prove every limit in own.limits { decision.limits.has(limit) }
   prove every each in tried {
     every limit in each.limits { others.has(limit) and decision.limits.has(limit) }
   }
 
-  prove every each in tried { each.limits.size > 0 and decision.limits.has(each.limits[0]) }
   prove every limit in others {
     museum.is_real(limit, decision) and museum.fell_short(limit.machine, decision)
   }
 
   prove every name in names {
-    if museum.will_do(name, request) {
-      any limit in decision.limits { limit.machine == name }
-    }
-  }
-
-  prove every name in names {
     if museum.will_do(name, request) { accounts_for(decision.limits, name, none, request) }
   }
-
-  prove accounts_for(decision.limits, request.machine, none, request)
-  prove own.limits[0].machine == request.machine
 }

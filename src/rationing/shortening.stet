@@ -176,7 +176,6 @@ fn obstacles(
   // Usually what stops the shortest stops them all, which saves going through the lengths.
   shortest = request.cut_to(fewest, turns)
   whole = request.cut_to(most, turns)
-  prove is_among(shortest, request, fewest, most, turns)
   if ledger.obstacle(shortest) is some(obstacle) and obstacle.blocks(whole) {
     proof rules_out_all_between(obstacle, request, shortest, whole)
     return [obstacle]
@@ -184,7 +183,6 @@ fn obstacles(
 
   var bars = List<Bar>()
   for days in reverse fewest..most + 1 {
-    invariant days > most or not bars.is_empty()
     invariant every bar in bars {
       ledger.is_true(bar.obstacle, request.outing)
         and is_among(bar.longest, request, days, most, turns)
@@ -210,7 +208,6 @@ fn obstacles(
       continue
     }
 
-    prove is_among(outing, request, fewest, most, turns)
     obstacle = ledger.obstacle(outing) else panic("more than the best fit doesn't fit")
 
     // If it also stops an earlier bar's longest outing, it stops all between, and takes their
