@@ -9,6 +9,10 @@
   cut only if that isn't enough. So a machine that's still resting on the first day isn't offered.
 - **When does travel count?** The way out counts on an outing's first day, and the way back on its
   last.
+- **Should a booking of only papers be a mistake, on a machine that has none?** It's accepted, and
+  charged to no part, though the same outing in a request is a mistake. So if a manual isn't marked
+  `is_paper`, its past readings count for nothing. Refusing it would catch that, but would also
+  refuse the history of papers that have since left the list.
 
 ## Rules that must always hold
 1. No grant takes any part or paper beyond an allowance in any rolling window, counting past use,
@@ -27,7 +31,8 @@
 - What's booked is taken as a fact, even if it overlaps or is beyond an allowance. A window that's
   already overdrawn stops only the outings that would add to it.
 - There's no "today". A request for past dates is decided like any other.
-- A machine's own substitutes are tried, but not their substitutes.
+- A machine's own substitutes are tried, but not their substitutes. One that's listed twice has its
+  limits given twice in a refusal.
 - A substitute is charged the same wear as was asked, including the travel, and brings its own
   papers if it has any. One that has none isn't offered for a request that takes only papers.
 - To turn a proposal down, decide the requests again without that one, or with a stricter `requires`.

@@ -16,7 +16,8 @@ One of the five answers in [examples/museum.txt](examples/museum.txt) is:
 
 `-` in place of the file reads standard input, and `--json` prints the answers as JSON. The exit
 code is 0 if every request was decided, even by a refusal, 1 for a mistake in the input, 2 for a
-wrong command line or a file that can't be read, and 3 if output was lost.
+wrong command line or a file that can't be read, and 3 if output was lost. A closed pipe ends it
+with 141.
 
 **The command saves nothing.** To keep a promise, copy its `outing` from the JSON output into that
 machine's `booked` list, and take the request out.
@@ -100,4 +101,6 @@ These are only tested:
   codes. The ranges of numbers, and the rules within one part, outing or request, are checked at run
   time as each is read.
 - Speed. test/large.py runs 10,000 requests on 200 machines with 27 years of history, which takes
-  about 4 seconds, and audits the grants of 20 of them.
+  about 4 seconds, and audits the grants of 20 of them. Each request looks at all of its machine's
+  outings, so twice the requests for one machine can take four times as long.
+- That another project can add the library and call it (test/package.sh).
