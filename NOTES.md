@@ -36,8 +36,9 @@
 - A substitute is charged the same wear as was asked, including the travel, and brings its own
   papers if it has any. One that has none isn't offered for a request that takes only papers.
 - To turn a proposal down, decide the requests again without that one, or with a stricter `requires`.
-- If several parts stand in the way, the first in the machine's list is named. Its rest is looked at
-  before its allowances, and the window that's reported is the earliest that would be overdrawn.
+- If several parts stop the same outings, the first in the machine's list is named. Its rest is
+  looked at before its allowances, and the window that's reported is the earliest that would be
+  overdrawn.
 - Of a part's allowances, the first in its list that's short is named. Of outings that clash, it's
   the one that begins first, and then the one that ends first. The order of `booked` doesn't matter.
 - A shortened outing's limits are what stops more days, and then what stops more turns a day even
