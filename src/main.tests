@@ -1,6 +1,10 @@
 // These tests run the real main on a simulated machine.
 import tasks
 import server/scenarios { CommandResult, run_command, start_command }
+import ./rationing/machine { Part }
+import ./rationing/outing { Outing, Takes }
+import ./rationing/samples { asking, limited, original }
+import ./rationing/span { Span }
 
 const museum: Str = embed "../examples/museum.json"
 const museum_report: Str = embed "../examples/museum.txt"
@@ -81,6 +85,84 @@ test "a mistake in the input is reported, and nothing is decided" with scenarios
       == rejection(`request gala is for thomas 1850, which isn't a machine`)
     expect run_changed(`"machine": "Thomas 1850"`, `"machine": "Thomas replica"`)
       == rejection(`request carry study requires an original, but Thomas replica is a replica`)
+  })
+}
+
+fn run_with(machines: [Machine], requests: [Request], args: Str = "-") -> CommandResult {
+  run_command(args, input: json.encode(Input { machines, requests }))
+}
+
+fn outing_on(dates: Str, takes: Takes = :everything) -> Outing {
+  Outing { dates: Span.read(dates) else panic("those are dates"), takes }
+}
+
+const unmarked_manual = limited("manual", :light, 12000, 365)
+const letter = Part { name: "letter", is_paper: true }
+
+// A showing in November has used 12000 lux-hours, and a spring show asks for as many again.
+fn run_spring_show(papers: [Part], november_takes: Takes, args: Str = "-") -> CommandResult {
+  november = Outing { ..outing_on("2026-11-01/2026-11-30", november_takes), lux_hours_per_day: 400 }
+  spring = Outing { ..outing_on("2027-03-01/2027-03-30"), lux_hours_per_day: 400 }
+  thomas = original("Thomas 1850", [Part { name: "case" }] + papers, [november])
+  show = Request { ..asking("Thomas 1850", spring), id: "spring show", purpose: :exhibition }
+  run_with([thomas], [show], args)
+}
+
+test "a booking of papers is a mistake if no part is marked as one" with scenarios {
+  with_tool(() => {
+    expect run_spring_show([unmarked_manual], :papers, each("-", "--json -")) == rejection(
+      "machine Thomas 1850 has a booking of papers on 2026-11-01/2026-11-30, but has no papers"
+    )
+  })
+}
+
+test "a booking that takes the manual uses up its light" with scenarios {
+  refusal = CommandResult {
+    stdout: """
+      spring show (exhibition, rank 1): refused
+        asked: Thomas 1850, 2027-03-01/2027-03-30 (30 days), 400 lux-hours a day
+        limit: manual of Thomas 1850 allows 12000 lux-hours in the 365 days to 2027-03-01, and other outings use 12000
+
+      """,
+  }
+
+  with_tool(() => {
+    expect run_spring_show([Part { ..unmarked_manual, is_paper: true }], :papers) == refusal
+    expect run_spring_show([unmarked_manual], :everything) == refusal
+    expect run_spring_show([unmarked_manual], :machine) == refusal
+  })
+}
+
+test "a booking of missing papers is a mistake even with no wear and no request" with scenarios {
+  thomas = original(
+    "Thomas 1850",
+    [Part { name: "case" }, unmarked_manual],
+    [
+      outing_on("2026-01-05", :machine),
+      outing_on("2028-06-01", :papers),
+      outing_on("2026-02-02", :papers),
+    ],
+  )
+  sister = original("Thomas 1865", [Part { name: "case" }, letter])
+  mistake =
+    rejection("machine Thomas 1850 has a booking of papers on 2028-06-01, but has no papers")
+  with_tool(() => {
+    expect run_with([thomas], []) == mistake
+    expect run_with([Machine { ..thomas, substitutes: [sister.name] }, sister], []) == mistake
+  })
+}
+
+test "a booking of papers is charged only to the parts that are marked" with scenarios {
+  grant = CommandResult {
+    stdout: """
+      spring show (exhibition, rank 1): granted
+        given: Thomas 1850, 2027-03-01/2027-03-30 (30 days), 400 lux-hours a day
+
+      """,
+  }
+
+  with_tool(() => {
+    expect run_spring_show([unmarked_manual, letter], :papers) == grant
   })
 }
 
