@@ -15,6 +15,12 @@ pub type Collection { ledgers: Map<Text, Ledger> }
   claim every name, ledger in @ledgers {
     every other in ledger.machine.substitutes { other != name and @ledgers.has(other) }
   }
+  // No wear is lost: whatever is booked or granted is charged to at least one part.
+  claim every _, ledger in @ledgers {
+    every outing in ledger.machine.booked + ledger.granted {
+      rules.is_charged(outing, ledger.machine)
+    }
+  }
 
 // A mistake in the machines or the requests. A request that can't be met isn't a mistake.
 pub type Mistake =
@@ -132,11 +138,11 @@ fn by_rank(requests: [Request]) -> List<Request> {
   requests.sorted_by(each => each.rank)
 }
 
-// If there's a grant, it's one that the requester could use, of a machine that they'd accept.
+// If there's a grant, it's one that the requester could use, of a machine that will do for them.
 spec fn Collection.honors(self, decision: Decision) -> Bool {
   grant = decision.grant else return true
   @ledgers.get(grant.machine) is some(ledger)
-    and rules.meets_requirement(ledger.machine, decision.request)
+    and rules.will_do(ledger.machine, decision.request)
     and rules.is_usable(grant.outing, decision.request)
 }
 
@@ -255,7 +261,9 @@ fn decide_with(ledger: Ledger, request: Request) -> Decision {
 }
 
 fn Collection.book(edit self, grant: Grant) {
-  proved require @ledgers.get(grant.machine) is some(target) and target.fits(grant.outing)
+  proved require @ledgers.get(grant.machine) is some(target)
+    and target.fits(grant.outing)
+    and rules.is_charged(grant.outing, target.machine)
 
   edit ledger = @ledgers.get(grant.machine) else panic("a grant names one of the machines")
   if ledger.grant(grant.outing) is not none { panic("the best fit fits") }

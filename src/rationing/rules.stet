@@ -9,6 +9,11 @@ pub spec fn involves(outing: Outing, part: Part) -> Bool {
   if part.is_paper { outing.takes != :machine } else { outing.takes != :papers }
 }
 
+// The outing takes at least one of the machine's parts, so its wear isn't lost.
+pub spec fn is_charged(outing: Outing, machine: Machine) -> Bool {
+  any part in machine.parts { involves(outing, part) }
+}
+
 spec fn daily_wear(outing: Outing, measure: Measure) -> Int {
   match measure {
     :turns => outing.turns_per_day
@@ -108,8 +113,7 @@ pub spec fn meets_requirement(machine: Machine, request: Request) -> Bool {
 
 // The requester would accept the machine, and it has something that the outing takes.
 pub spec fn will_do(machine: Machine, request: Request) -> Bool {
-  meets_requirement(machine, request)
-    and any part in machine.parts { involves(request.outing, part) }
+  meets_requirement(machine, request) and is_charged(request.outing, machine)
 }
 
 // `a` has more turns a day than `b`, or as many and at least as many days.
