@@ -9,10 +9,6 @@
   cut only if that isn't enough. So a machine that's still resting on the first day isn't offered.
 - **When does travel count?** The way out counts on an outing's first day, and the way back on its
   last.
-- **Should a booking of only papers be a mistake, on a machine that has none?** It's accepted, and
-  charged to no part, though the same outing in a request is a mistake. So if a manual isn't marked
-  `is_paper`, its past readings count for nothing. Refusing it would catch that, but would also
-  refuse the history of papers that have since left the list.
 
 ## Rules that must always hold
 1. No grant takes any part or paper beyond an allowance in any rolling window, counting past use,
@@ -26,6 +22,7 @@
    that's ranked below it: adding or removing a request leaves each decision above it as it was.
    What an earlier call granted is a promise, which a later request can't take whatever its rank.
 7. Turns and exposure are tallied exactly, in whole units.
+8. Every booking that's accepted is charged to at least one part.
 
 ## Other rules
 - What's booked is taken as a fact, even if it overlaps or is beyond an allowance. A window that's
@@ -40,7 +37,8 @@
   looked at before its allowances, and the window that's reported is the earliest that would be
   overdrawn.
 - Of a part's allowances, the first in its list that's short is named. Of outings that clash, it's
-  the one that begins first, and then the one that ends first. The order of `booked` doesn't matter.
+  the one that begins first, and then the one that ends first. The order of `booked` changes no
+  decision.
 - A shortened outing's limits are what stops more days, and then what stops more turns a day even
   over fewer days. A refusal's are what stops every length, with the fewest turns that are of use.
 - Each of those takes one limit, unless travel stops only some lengths: a short loan may have both
@@ -50,4 +48,6 @@
   name, request id, or part name within a machine; an unknown machine; a machine that's its own
   substitute; turns on an outing of only papers; a request for only the papers of a machine that has
   none; a minimum above what's asked; and a request that requires an original but names a replica.
+- A booking of only papers, on a machine that has none, is a mistake whatever its dates or wear, even
+  if nobody asks for that machine or its sister has papers. Of several, the first in `booked` is named.
 - Names are compared exactly, so case and spaces matter.

@@ -46,6 +46,11 @@ All numbers are whole, and an unknown field is a mistake. Fields in bold are req
 | | `requires` | `any_machine` (the default), `original`, which allows a sister, or `this_machine`. |
 | | `min_days`, `min_turns_per_day` | The least that's of use. The defaults are 1 day, and 1 turn if any are asked. |
 
+**A booking of `papers` is charged only to the parts that are marked `is_paper`.** On a machine that
+has none, such a booking is a mistake, so if you take a machine's last paper off its list, take its
+bookings of `papers` off too. If the machine has another paper, the program can't tell that a mark
+was forgotten, and the unmarked part isn't charged.
+
 ## How a request is decided
 1. It's **granted** if every part that it takes has room in every window, and gets its rest.
 2. Otherwise it's **shortened**, to the most turns a day that fit and then the most days.

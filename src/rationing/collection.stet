@@ -6,6 +6,7 @@ import ./outing { Outing }
 import ./request { Request }
 import ./rules
 import ./shortening
+import ./span { Span }
 
 part fairness, priority
 
@@ -27,6 +28,7 @@ pub type Mistake =
   | repeated_machine(Text)
   | repeated_part(machine: Text, part: Text)
   | no_parts(machine: Text)
+  | uncharged_booking(machine: Text, dates: Span)
   | unknown_substitute(machine: Text, substitute: Text)
   | repeated_request(Text)
   | unknown_machine(request: Text, machine: Text)
@@ -39,6 +41,8 @@ pub Mistake is Shown {
       :repeated_machine(name) => "two machines are named {name}"
       :repeated_part(machine, part) => "machine {machine} has two parts named {part}"
       :no_parts(machine) => "machine {machine} needs at least one part that isn't a paper"
+      :uncharged_booking(machine, dates) =>
+        "machine {machine} has a booking of papers on {dates}, but has no papers"
       :unknown_substitute(machine, other) =>
         "machine {machine} lists {other}, which isn't another machine"
       :repeated_request(id) => "two requests have the id {id}"
@@ -66,6 +70,7 @@ pub fn Collection.new(machines: [Machine]) -> Collection fails Mistake {
   for at, machine in machines {
     invariant every each in machines[..at] {
       rules.has_valid_parts(each)
+        and rules.has_valid_bookings(each)
         and ledgers.get(each.name) is some(ledger)
         and ledger.machine == each
         and ledger.granted.is_empty()
@@ -77,6 +82,7 @@ pub fn Collection.new(machines: [Machine]) -> Collection fails Mistake {
 
     if ledgers.has(machine.name) { fail Mistake.repeated_machine(machine.name) }
     check_parts(machine)
+    check_bookings(machine)
     ledgers[machine.name] = Ledger(machine)
   }
 
@@ -282,6 +288,18 @@ fn check_parts(machine: Machine) {
   if not machine.has_any(:machine) { fail Mistake.no_parts(machine.name) }
   if first_repeat(machine.parts.map(part => part.name)) is some(name) {
     fail Mistake.repeated_part(machine.name, name)
+  }
+}
+
+// A booking that takes no part would lose its wear. Only one of papers can, since every machine has
+// a part that isn't one.
+fn check_bookings(machine: Machine) {
+  proved require rules.has_valid_parts(machine)
+  claim succeeds == rules.has_valid_bookings(machine)
+
+  if machine.has_any(:papers) { return }
+  if machine.booked.first_where(outing => outing.takes == :papers) is some(booking) {
+    fail Mistake.uncharged_booking(machine.name, booking.dates)
   }
 }
 

@@ -40,6 +40,24 @@ test "mistakes in the machines are refused" {
   expect Collection([original("mill", [Part { ..gear, is_paper: true }])]) fails :no_parts("mill")
 }
 
+fn mistake_in(machines: [Machine]) -> Mistake? {
+  _ = Collection(machines) catch mistake { return mistake }
+  none
+}
+
+test "the first booking of papers is named, unless the machine has some" (
+  booked: List<Outing>,
+  is_paper: Bool,
+) {
+  machine = original("mill", [Part { name: "gear" }, Part { name: "manual", is_paper }], booked)
+  readings = booked.filter(outing => outing.takes == :papers)
+  if is_paper or readings.is_empty() {
+    expect mistake_in([machine]) is none
+  } else {
+    expect mistake_in([machine]) == Mistake.uncharged_booking("mill", readings[0].dates)
+  }
+}
+
 test "a mistake in one request leaves them all undecided" {
   var museum = Collection([mill])
   gala = ranked("gala", 1, cranked(9, 9, 100))

@@ -151,9 +151,11 @@ fn expected_decision(machines: Map<Name, Machine>, request: Request) -> Decision
   Decision { request, grant: none, limits: own.limits + offers.flat_map(each => each.limits) }
 }
 
-fn draw_outing(edit rng: Rng) -> Outing {
+// An outing of only papers is a mistake if there are none, whether it's booked or asked for.
+fn draw_outing(edit rng: Rng, parts: [Part]) -> Outing {
   first = rng.below(36)
-  takes = Takes.all[rng.below(3)]
+  var takes = Takes.all[rng.below(3)]
+  if takes == :papers and not parts.any(part => part.is_paper) { takes = :everything }
   Outing {
     dates: Span { first, last: first + rng.below(8) },
     takes,
@@ -180,7 +182,7 @@ fn draw_machine(edit rng: Rng, name: Str, take substitutes: List<Name>) -> Machi
   var parts: List<Part> = [draw_part(edit rng, "gear", false), draw_part(edit rng, "case", false)]
   if rng.below(3) > 0 { parts.push(draw_part(edit rng, "manual", true)) }
   rng.shuffle(edit substitutes)
-  booked = List.filled_by(rng.below(3), _ => draw_outing(edit rng))
+  booked = List.filled_by(rng.below(3), _ => draw_outing(edit rng, parts))
   Machine {
     name,
     kind: if rng.below(3) == 0 { :replica } else { :original },
@@ -191,8 +193,8 @@ fn draw_machine(edit rng: Rng, name: Str, take substitutes: List<Name>) -> Machi
 }
 
 fn draw_request(edit rng: Rng, id: Str, machine: Machine) -> Request {
-  var outing = draw_outing(edit rng), requires = Requirement.all[rng.below(3)]
-  if outing.takes == :papers and machine.parts.size == 2 { outing.takes = :everything }
+  outing = draw_outing(edit rng, machine.parts)
+  var requires = Requirement.all[rng.below(3)]
   if requires == :original and machine.kind == :replica { requires = :any_machine }
   Request {
     id,
@@ -268,7 +270,7 @@ test "the order of the bookings changes no decision, and no limit" (seed: u64) {
   (drawn, requests) = draw_museum(edit rng)
   var machines = copy drawn
   for edit machine in machines {
-    machine.booked.append(List.filled_by(4, _ => draw_outing(edit rng)))
+    machine.booked.append(List.filled_by(4, _ => draw_outing(edit rng, machine.parts)))
   }
 
   as_drawn = decide_afresh(machines, requests)

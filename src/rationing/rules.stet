@@ -143,10 +143,14 @@ pub spec fn has_valid_parts(machine: Machine) -> Bool {
     and any part in machine.parts { not part.is_paper }
 }
 
+pub spec fn has_valid_bookings(machine: Machine) -> Bool {
+  every outing in machine.booked { is_charged(outing, machine) }
+}
+
 // The machines have no mistake.
 pub spec fn is_museum(machines: [Machine]) -> Bool {
   are_distinct(machines.map(machine => machine.name)) and every machine in machines {
-    has_valid_parts(machine) and every name in machine.substitutes {
+    has_valid_parts(machine) and has_valid_bookings(machine) and every name in machine.substitutes {
       name != machine.name and any other in machines { other.name == name }
     }
   }
