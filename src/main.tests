@@ -1,7 +1,7 @@
 // These tests run the real main on a simulated machine.
 import tasks
 import server/scenarios { CommandResult, run_command, start_command }
-import ./rationing/machine { Part }
+import ./rationing/machine { Name, Part }
 import ./rationing/outing { Outing, Takes }
 import ./rationing/samples { asking, limited, original }
 import ./rationing/span { Span }
@@ -163,6 +163,52 @@ test "a booking of papers is charged only to the parts that are marked" with sce
 
   with_tool(() => {
     expect run_spring_show([unmarked_manual, letter], :papers) == grant
+  })
+}
+
+// Thomas 1850 has no turns to give, its replica is out that day, and Thomas 1865 is free.
+fn run_gala(substitutes: [Name], sisters_substitutes: [Name] = []) -> CommandResult {
+  day = outing_on("2027-01-01")
+  machines: List<Machine> = [
+    Machine { ..original("Thomas 1850", [limited("gear", :turns, 0, 1)]), substitutes },
+    Machine { ..original("Thomas replica", [Part { name: "body" }], [day]), kind: :replica },
+    Machine {
+      ..original("Thomas 1865", [Part { name: "drum" }]),
+      substitutes: sisters_substitutes,
+    },
+  ]
+  gala = Request { ..asking("Thomas 1850", Outing { ..day, turns_per_day: 1 }), id: "gala" }
+  run_with(machines, [gala])
+}
+
+test "a substitute that's listed twice is a mistake" with scenarios {
+  with_tool(() => {
+    expect run_gala(["Thomas replica", "Thomas replica"])
+      == rejection("machine Thomas 1850 lists Thomas replica twice as a substitute")
+  })
+}
+
+test "of several repeated substitutes, the first to be mentioned again is named" with scenarios {
+  with_tool(() => {
+    expect run_gala(["Thomas replica", "Thomas 1865", "Thomas 1865", "Thomas replica"])
+      == rejection("machine Thomas 1850 lists Thomas 1865 twice as a substitute")
+  })
+}
+
+test "machines may share a substitute, and sisters may list each other" with scenarios {
+  proposal = CommandResult {
+    stdout: """
+      gala (demonstration, rank 1): substituted
+        asked: Thomas 1850, 2027-01-01 (1 day), 1 turn a day
+        given: Thomas 1865, 2027-01-01 (1 day), 1 turn a day
+        limit: gear of Thomas 1850 allows 0 turns on 2027-01-01, and other outings use 0
+
+      """,
+  }
+
+  with_tool(() => {
+    expect run_gala(["Thomas replica", "Thomas 1865"], ["Thomas replica", "Thomas 1850"])
+      == proposal
   })
 }
 
