@@ -129,3 +129,25 @@ test "a substitute has to be another machine" {
   other = each("mill", "ghost")
   expect Collection([Machine { ..mill, substitutes: [other] }]) fails :unknown_substitute("mill", _)
 }
+
+type Relative = sister | cousin | aunt
+
+// A mill that lists some of its relatives. None of them has a turn to give.
+fn worn_out_family(listed: [Relative]) -> List<Machine> {
+  gear = limited("gear", :turns, 0, 1)
+  relatives = Relative.all.map(each => original(each.name, [gear]))
+  [Machine { ..original("mill", [gear]), substitutes: listed.map(each => each.name) }] + relatives
+}
+
+test "if the substitutes are accepted, a refusal accounts for each just once" (
+  listed: List<Relative>,
+) {
+  machines = worn_out_family(listed)
+  if mistake_in(machines) is not none { return }
+  var museum = Collection(machines)
+  limits = museum.allocate([asking("mill", cranked(1, 1, 1))])[0].limits
+  for relative in Relative.all {
+    expect limits.count(limit => limit.machine == relative.name)
+      == if listed.has(relative) { 1 } else { 0 }
+  }
+}
