@@ -28,8 +28,9 @@
 - What's booked is taken as a fact, even if it overlaps or is beyond an allowance. A window that's
   already overdrawn stops only the outings that would add to it.
 - There's no "today". A request for past dates is decided like any other.
-- A machine's own substitutes are tried, but not their substitutes. One that's listed twice has its
-  limits given twice in a refusal.
+- A machine's own substitutes are tried, but not their substitutes.
+- A substitute that one machine lists twice is a mistake. Of several, the one whose second mention
+  comes first is named. Machines may share a substitute, and sisters may list each other.
 - A substitute is charged the same wear as was asked, including the travel, and brings its own
   papers if it has any. One that has none isn't offered for a request that takes only papers.
 - To turn a proposal down, decide the requests again without that one, or with a stricter `requires`.

@@ -30,7 +30,7 @@ All numbers are whole, and an unknown field is a mistake. Fields in bold are req
 |-|-|-|
 | a machine | **`name`**, **`kind`** | Its kind is `original` or `replica`. |
 | | **`parts`** | Its parts and papers. At least one isn't a paper. |
-| | `substitutes` | The names of its replicas and sisters, in the order to offer them. |
+| | `substitutes` | The names of its replicas and sisters, each once, in the order to offer them. |
 | | `booked` | Outings: past use, and promises already made. |
 | a part | **`name`**, `is_paper` | A paper can't have an allowance of turns. |
 | | `rest_days` | Clear days between outings. The default is 0. |

@@ -32,6 +32,7 @@ pub type Mistake =
   | no_parts(machine: Text)
   | uncharged_booking(machine: Text, dates: Span)
   | unknown_substitute(machine: Text, substitute: Text)
+  | repeated_substitute(machine: Text, substitute: Text)
   | repeated_request(Text)
   | unknown_machine(request: Text, machine: Text)
   | no_papers(request: Text, machine: Text)
@@ -47,6 +48,8 @@ pub Mistake is Shown {
         "machine {machine} has a booking of papers on {dates}, but has no papers"
       :unknown_substitute(machine, other) =>
         "machine {machine} lists {other}, which isn't another machine"
+      :repeated_substitute(machine, other) =>
+        "machine {machine} lists {other} twice as a substitute"
       :repeated_request(id) => "two requests have the id {id}"
       :unknown_machine(id, machine) => "request {id} is for {machine}, which isn't a machine"
       :no_papers(id, machine) => "request {id} is for the papers of {machine}, which has none"
@@ -93,6 +96,10 @@ pub fn Collection.new(machines: [Machine]) -> Collection fails Mistake {
       if other == machine.name or not ledgers.has(other) {
         fail Mistake.unknown_substitute(machine.name, other)
       }
+    }
+
+    if first_repeat(machine.substitutes) is some(other) {
+      fail Mistake.repeated_substitute(machine.name, other)
     }
   }
 

@@ -151,3 +151,17 @@ test "if the substitutes are accepted, a refusal accounts for each just once" (
       == if listed.has(relative) { 1 } else { 0 }
   }
 }
+
+test "the repeat that's named is the one whose second mention comes first" (
+  listed: List<Relative>,
+) {
+  mistake = mistake_in(worn_out_family(listed))
+  for at, relative in listed {
+    if listed[..at].has(relative) {
+      expect mistake == Mistake.repeated_substitute("mill", relative.name)
+      return
+    }
+  }
+
+  expect mistake is none
+}

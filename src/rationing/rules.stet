@@ -150,8 +150,11 @@ pub spec fn has_valid_bookings(machine: Machine) -> Bool {
 // The machines have no mistake.
 pub spec fn is_museum(machines: [Machine]) -> Bool {
   are_distinct(machines.map(machine => machine.name)) and every machine in machines {
-    has_valid_parts(machine) and has_valid_bookings(machine) and every name in machine.substitutes {
-      name != machine.name and any other in machines { other.name == name }
-    }
+    has_valid_parts(machine)
+      and has_valid_bookings(machine)
+      and are_distinct(machine.substitutes)
+      and every name in machine.substitutes {
+        name != machine.name and any other in machines { other.name == name }
+      }
   }
 }
