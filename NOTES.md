@@ -23,6 +23,8 @@
    What an earlier call granted is a promise, which a later request can't take whatever its rank.
 7. Turns and exposure are tallied exactly, in whole units.
 8. Every booking that's accepted is charged to at least one part.
+9. Any outing that's given can be copied into the `booked` list of the machine that was given, and is
+   accepted there.
 
 ## Other rules
 - What's booked is taken as a fact, even if it overlaps or is beyond an allowance. A window that's

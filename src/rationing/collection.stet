@@ -8,7 +8,7 @@ import ./rules
 import ./shortening
 import ./span { Span }
 
-part fairness, priority
+part fairness, priority, rebooking
 
 pub type Collection { ledgers: Map<Text, Ledger> }
   claim every name, ledger in @ledgers { ledger.machine.name == name }

@@ -264,6 +264,23 @@ test "adding or removing a request leaves each decision above it as it was" (see
   }
 }
 
+test "all that's given can be booked on the machine that was given" (
+  seed: u64,
+  requests_per_call: CallSize,
+) {
+  var rng = random.new(seed)
+  (drawn, requests) = draw_museum(edit rng)
+  var museum = Collection(drawn), machines = Map.of(drawn, each => (each.name, each))
+  for call in requests.chunks(requests_per_call) {
+    for decision in museum.allocate(call) {
+      if decision.grant is some(grant) { machines[grant.machine].booked.push(grant.outing) }
+    }
+  }
+
+  // The bookings are accepted, and count just as the grants do.
+  expect decide_afresh(machines.values(), requests) == museum.allocate(requests)
+}
+
 // The search goes from one obstacle to the next, so this also keeps the order from lengthening it.
 test "the order of the bookings changes no decision, and no limit" (seed: u64) {
   var rng = random.new(seed)
