@@ -1,14 +1,11 @@
 # Notes
 
 ## Open questions about the spec
-- **Does a sister machine count as "the original"?** It's taken to, since only replicas are ruled
-  out. A request can say `this_machine` to rule out sisters too.
-- **Does a proposed substitute use up allowance before anyone accepts it?** It's taken to. Otherwise
-  two proposals could both be accepted, and overdraw a part between them.
-- **What is shortened?** Days are cut from the end, and the first day never moves. Turns a day are
-  cut only if that isn't enough. So a machine that's still resting on the first day isn't offered.
-- **When does travel count?** The way out counts on an outing's first day, and the way back on its
-  last.
+- **Should a shortened outing give a limit just once, if it stops both more days and more turns?**
+  It's given twice, once for each. Say that a gear allows 100 turns in 365 days, with 50 promised for
+  June. Then 60 turns a day on two days in January are cut to 50 on one day, and the same line is
+  printed twice. Dropping the repeat would change no grant, but would change the answer to an input
+  that has no mistake.
 
 ## Rules that must always hold
 1. No grant takes any part or paper beyond an allowance in any rolling window, counting past use,
@@ -27,6 +24,11 @@
    accepted there.
 
 ## Other rules
+- A sister counts as an original, and `this_machine` rules sisters out.
+- A proposed substitute holds its allowance, before anyone accepts it.
+- Shortening cuts days from the end, and doesn't move the first day. Turns a day are cut only if
+  that isn't enough. So a machine that's still resting on the first day isn't offered.
+- Travel counts on an outing's first day for the way out, and on its last for the way back.
 - What's booked is taken as a fact, even if it overlaps or is beyond an allowance. A window that's
   already overdrawn stops only the outings that would add to it.
 - There's no "today". A request for past dates is decided like any other.
