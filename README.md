@@ -92,6 +92,10 @@ defined in [rules.stet](src/rationing/rules.stet) and [fairness.stet](src/ration
   Together, a machine's limits rule out all such outings.
 - Adding a request to a call, or removing one, changes no grant or refusal that's decided before it
   in that call ([priority.stet](src/rationing/priority.stet)).
+- Every booking that's accepted, and every grant, is charged to at least one part.
+- An outing that a new collection gives can be added to the `booked` list of the machine that was
+  given, and the machines are still accepted ([rebooking.stet](src/rationing/rebooking.stet)).
+- No machine in a collection lists a substitute twice.
 - A call fails exactly when its machines or requests have a mistake, and then it changes nothing.
 - `allocate` always ends, and neither call panics, except that the tallying is checked at run time
   for overflow and for the depth of its stack. An overflow would take trillions of outings. The
@@ -102,6 +106,9 @@ These are only tested:
   days, for turns or for a refusal, and that a request leaves the limits of the decisions above it
   as they were. Whole decisions, limits and all, are compared with a day-by-day model on random
   museums, in one call and over several.
+- Which mistake is reported, such as which booking or which repeated substitute it names.
+- That a refusal goes through each substitute only once.
+- That all the grants of several calls can be booked together, and then count as they did before.
 - The command: reading the JSON and its dates, printing the decisions, and its messages and exit
   codes. The ranges of numbers, and the rules within one part, outing or request, are checked at run
   time as each is read.
