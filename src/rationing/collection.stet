@@ -16,7 +16,7 @@ pub type Collection { ledgers: Map<Text, Ledger> }
   claim every name, ledger in @ledgers {
     every other in ledger.machine.substitutes { other != name and @ledgers.has(other) }
   }
-  // No machine is tried twice for one request.
+  // No machine lists a substitute twice.
   claim every _, ledger in @ledgers { rules.are_distinct(ledger.machine.substitutes) }
   // No wear is lost: whatever is booked or granted is charged to at least one part.
   claim every _, ledger in @ledgers {

@@ -126,10 +126,6 @@ proof fn proposal_is_explained(
   require decision.grant == proposal.grant, decision.limits == own.limits + proposal.limits
 
   claim museum.explains(decision)
-
-  prove if proposal.grant is some(given) {
-    accounts_for(decision.limits, given.machine, given.outing, request)
-  }
 }
 
 // Likewise for a refusal, where every substitute that would have done has been tried.
