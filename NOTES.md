@@ -1,11 +1,11 @@
 # Notes
 
 ## Open questions about the spec
-- **Should a shortened outing give a limit just once, if it stops both more days and more turns?**
-  It's given twice, once for each. Say that a gear allows 100 turns in 365 days, with 50 promised for
-  June. Then 60 turns a day on two days in January are cut to 50 on one day, and the same line is
-  printed twice. Dropping the repeat would change no grant, but would change the answer to an input
-  that has no mistake.
+- **Should one line be able to stand for many windows of the same allowance?** A limit names one
+  window, so a short window can still take a line for each day that a request may start. Say that a
+  crank allows 40 turns a day, and 60 are asked on any one of 90 days. The request is cut to 40, with
+  90 limits, and none is to spare, since each rules out only its own day. "Allows 40 turns on any
+  day" would say it once, but that's a new kind of limit, which library callers would see too.
 
 ## Rules that must always hold
 1. No grant takes any part or paper beyond an allowance in any rolling window, counting past use,
@@ -14,7 +14,8 @@
 3. A request that requires the original is never given a replica.
 4. Nobody is given more than they asked for, or less than they said they could use.
 5. Nobody is cut short or turned away unless a limit calls for it, and they're told which part set
-   that limit. The limits that are named rule out all that they'd rather have had from that machine.
+   that limit. The limits that are named rule out all that they'd rather have had from that machine,
+   from every allowed first day. A machine that moves an outing has to account for that too.
 6. Within one call of `allocate`, or one run of the command, a request never loses anything to one
    that's ranked below it: adding or removing a request leaves each decision above it as it was.
    What an earlier call granted is a promise, which a later request can't take whatever its rank.
@@ -22,12 +23,20 @@
 8. Every booking that's accepted is charged to at least one part.
 9. Any outing that's given can be copied into the `booked` list of the machine that was given, and is
    accepted there.
+10. An outing begins on a day that its request allows, and never has more days than were asked. Its
+    first day changes only for a gain: no nearer allowed day on that machine would give as much.
+    Rules 1 and 2 hold on the dates that are given.
+11. A request is refused only if nothing of use fits, from any allowed first day, on its machine or
+    on any substitute that would do.
+12. No decision gives the same limit twice. If the request can move, no limit is to spare.
 
 ## Other rules
 - A sister counts as an original, and `this_machine` rules sisters out.
 - A proposed substitute holds its allowance, before anyone accepts it.
-- Shortening cuts days from the end, and doesn't move the first day. Turns a day are cut only if
-  that isn't enough. So a machine that's still resting on the first day isn't offered.
+- A request *can move* if its `may_start` has more than one day. Any other keeps its first day, so a
+  machine that's still resting on that day isn't offered.
+- `may_start` limits only the first day. The outing may end after it, and after the dates asked.
+- No request is moved to make room for one that's decided later.
 - Travel counts on an outing's first day for the way out, and on its last for the way back.
 - What's booked is taken as a fact, even if it overlaps or is beyond an allowance. A window that's
   already overdrawn stops only the outings that would add to it.
@@ -44,15 +53,27 @@
 - Of a part's allowances, the first in its list that's short is named. Of outings that clash, it's
   the one that begins first, and then the one that ends first. The order of `booked` changes no
   decision.
-- A shortened outing's limits are what stops more days, and then what stops more turns a day even
-  over fewer days. A refusal's are what stops every length, with the fewest turns that are of use.
+- If a request can't move, a shortened outing's limits are what stops more days, and then what stops
+  more turns a day even over fewer days. A limit that does both keeps its first mention. A refusal's
+  are what stops every length, with the fewest turns that are of use.
 - Each of those takes one limit, unless travel stops only some lengths: a short loan may have both
   journeys in one window, while a long one runs into a booking. Then as many are named as it takes,
   with none to spare, and the one for the shortest comes first.
+- If a request can move, each machine's limits are chosen as follows. None is then to spare, though
+  another set might be smaller.
+  1. The first days are gone through from the latest to the earliest. On each, the better outings
+     with the turns that were given come first, and then the rest with one turn more, both from the
+     shortest up. If nothing was given, it's every length with the fewest turns that are of use.
+  2. Each outing that isn't yet ruled out adds its limit, by the order of parts and causes above.
+  3. The limits are put in order of the date that each names: the other outing's first day, or the
+     window's last. Ties stay as they were found.
+  4. In that order, each is dropped if those that remain rule out everything better without it.
 - One mistake in the input leaves every request undecided. These are mistakes: a repeated machine
   name, request id, or part name within a machine; an unknown machine; a machine that's its own
   substitute; turns on an outing of only papers; a request for only the papers of a machine that has
-  none; a minimum above what's asked; and a request that requires an original but names a replica.
+  none; a minimum above what's asked; a request that requires an original but names a replica; and a
+  `may_start` that leaves out the asked first day, is longer than 366 days, or from whose last day
+  the whole outing would end after 9999-12-31. Of those three, the first that applies is reported.
 - A booking of only papers, on a machine that has none, is a mistake whatever its dates or wear, even
   if nobody asks for that machine or its sister has papers. Of several, the first in `booked` is named.
 - Names are compared exactly, so case and spaces matter.
