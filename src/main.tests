@@ -212,6 +212,31 @@ test "machines may share a substitute, and sisters may list each other" with sce
   })
 }
 
+const lever = Part { ..limited("lever", :turns, 500, 365), rest_days: 14 }
+
+fn thomas_1850(take booked: List<Outing>) -> Machine { original("Thomas 1850", [lever], booked) }
+
+fn turning(dates: Str, turns_per_day: u16) -> Outing {
+  Outing { ..outing_on(dates), turns_per_day }
+}
+
+test "a limit that stops both more days and more turns is given once" with scenarios {
+  machines: List<Machine> = [thomas_1850([turning("2027-06-01", 450)])]
+  requests: List<Request> = [asking("Thomas 1850", turning("2027-01-10/2027-01-11", 60))]
+  var collection = Collection(machines)
+  expect collection.allocate(requests)[0].limits.size == 1
+  with_tool(() => {
+    expect run_with(machines, requests, "--json -").stdout.count(`"reason"`) == 1
+    expect run_with(machines, requests).stdout == """
+      show (demonstration, rank 1): shortened
+        asked: Thomas 1850, 2027-01-10/2027-01-11 (2 days), 60 turns a day
+        given: Thomas 1850, 2027-01-10 (1 day), 50 turns a day
+        limit: lever of Thomas 1850 allows 500 turns in the 365 days to 2027-06-01, and other outings use 450
+
+      """
+  })
+}
+
 test "a name can't forge a line of the report" with scenarios {
   with_tool(() => {
     expect run_changed(`"film"`, `"film\n  given: x"`).stdout.lines().size

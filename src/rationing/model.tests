@@ -124,7 +124,8 @@ fn offer(machine: Machine, request: Request) -> Decision {
     last = outing.dates.last
     longer = usable.filter(each => each.turns_per_day == turns and each.dates.last > last)
     harder = usable.filter(each => each.turns_per_day == turns + 1 and each.dates.last <= last)
-    limits_for(machine, longer) + limits_for(machine, harder)
+    for_days = limits_for(machine, longer)
+    for_days + limits_for(machine, harder).filter(limit => not for_days.has(limit))
   } else {
     limits_for(machine, usable.filter(each => each.turns_per_day == usable.last()?.turns_per_day))
   }

@@ -129,7 +129,9 @@ pub fn limits(ledger: Ledger, request: Request, best: Outing?) -> List<Obstacle>
   }
 
   if turns < request.outing.turns_per_day {
-    found.append(obstacles(ledger, request, request.min_days, days, turns + 1))
+    for obstacle in obstacles(ledger, request, request.min_days, days, turns + 1) {
+      found.push_unique(obstacle)
+    }
   }
 
   found
