@@ -237,6 +237,57 @@ test "a limit that stops both more days and more turns is given once" with scena
   })
 }
 
+fn show(outing: Outing, may_start: Str) -> Request {
+  Request {
+    ..asking("Thomas 1850", outing),
+    purpose: :exhibition,
+    may_start: outing_on(may_start).dates,
+  }
+}
+
+test "a may_start of just the first day is the same as none" with scenarios {
+  thomas = thomas_1850([outing_on("2027-02-15")])
+  request = show(outing_on("2027-03-01/2027-08-31"), "2027-03-01")
+  with_tool(() => {
+    expect run_with([thomas], [each(request, Request { ..request, may_start: none })]).stdout == """
+      show (exhibition, rank 1): refused
+        asked: Thomas 1850, 2027-03-01/2027-08-31 (184 days)
+        limit: lever of Thomas 1850 is out on 2027-02-15, and rests 14 days between outings
+
+      """
+  })
+}
+
+// A Request can't hold a mistaken may_start, so this writes it into the JSON.
+fn run_may_start(dates: Str, may_start: Str) -> CommandResult {
+  input = Input { machines: [thomas_1850([])], requests: [asking("Thomas 1850", outing_on(dates))] }
+  run_command(
+    "-",
+    input: json.encode(input).replace(`"rank"`, "\"may_start\":\"{may_start}\",\"rank\""),
+  )
+}
+
+test "a may_start has the first day, at most 366 days, and room for the whole outing"
+    with scenarios {
+  without_first_day =
+    rejection(`"requests[0]": has a may_start that doesn't include the first day that it asks for`)
+  with_tool(() => {
+    expect run_may_start("2027-03-01", "2027-03-02/2027-03-31") == without_first_day
+    expect run_may_start("2027-03-01/2027-03-09", "2027-03-02") == without_first_day
+    expect run_may_start("2027-03-01", "2027-02-01/2027-02-28") == without_first_day
+    expect run_may_start("2027-03-01", "2027-01-01/2028-01-02")
+      == rejection(`"requests[0]": has a may_start that's longer than 366 days`)
+    expect run_may_start("9999-12-01/9999-12-10", "9999-12-01/9999-12-23")
+      == rejection(`"requests[0]": has a may_start that would let its outing end after 9999-12-31`)
+    expect run_may_start("2027-03-01", "2027-03-31/2027-03-01") == rejection(
+      `"requests[0].may_start": must be a date, or a first and a last date such as 2027-03-01/2027-03-10`
+    )
+    expect run_may_start("2027-03-01", "2027-01-01/2028-01-01").stdout.contains("granted")
+    expect run_may_start("9999-12-01/9999-12-10", "9999-12-01/9999-12-22").stdout
+      .contains("granted")
+  })
+}
+
 test "a name can't forge a line of the report" with scenarios {
   with_tool(() => {
     expect run_changed(`"film"`, `"film\n  given: x"`).stdout.lines().size

@@ -46,7 +46,9 @@ fn paragraph(decision: Decision) -> Text {
   heading = "{request.id} ({request.purpose.name}, rank {request.rank}): {decision.verdict().name}"
   var lines: List<Text> = [heading]
   if decision.verdict() != :granted {
-    lines.push("  asked: {describe(Grant { machine: request.machine, outing: request.outing })}")
+    var asked = describe(Grant { machine: request.machine, outing: request.outing })
+    if request.can_move() { asked.add(", may start {request.start_days()}") }
+    lines.push("  asked: {asked}")
   }
 
   if decision.grant is some(grant) { lines.push("  given: {describe(grant)}") }

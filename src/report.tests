@@ -2,6 +2,7 @@
 import ./rationing/collection { Collection }
 import ./rationing/machine { Machine, Part }
 import ./rationing/samples { asking, cranked, limited, original, visit }
+import ./rationing/request { Request }
 
 // The mill is out on day 0, and its sister's gear and crank cut both the days and the turns.
 fn decided(outing: Outing) -> List<Decision> {
@@ -44,4 +45,10 @@ test "the JSON has exactly the outing that was given, to be booked" (asked: Outi
   entry = printed.root().item(0)
   expect entry.at("machine").text() == "sister"
   expect json.decode_strict<Outing>(entry.at("outing").json()) == given
+}
+
+test "the days that an outing may start on end the line that says what was asked" {
+  request = Request { ..asking("mill", cranked(1, 2, 3)), may_start: visit(0, 9).dates }
+  expect as_text([Decision { request, grant: none, limits: [] }]).lines()[1]
+    == "  asked: mill, 1970-01-02/1970-01-03 (2 days), 3 turns a day, may start 1970-01-01/1970-01-10"
 }

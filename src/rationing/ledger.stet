@@ -3,7 +3,7 @@ import time { DayNumber }
 import ./machine { Allowance, Machine, Name, Part, RestDays }
 import ./outing { Measure, Outing }
 import ./rules
-import ./span { Span }
+import ./span { Span, last_day_of_calendar }
 
 pub type Ledger { pub readonly machine: Machine, pub readonly granted: List<Outing> = [] }
   // No grant adds to a window that's beyond its allowance, when everything in it is counted.
@@ -98,6 +98,7 @@ pub fn Ledger.obstacle(self, outing: Outing) -> Obstacle? {
     }
 
     for allowance in part.allowances {
+      // A window that ends after the calendar holds nothing that the calendar's last one doesn't.
       last_end = min(outing.dates.last + allowance.window_days - 1, last_day_of_calendar)
       if shortfall(others, part, allowance, outing, outing.dates.first, last_end) is some(found) {
         return Obstacle { part: part.name, cause: :allowance(found) }
@@ -133,9 +134,6 @@ fn clash(others: [Outing], part: Part, outing: Outing) -> Clash? {
   found = try clashing.min_by(other => (other.dates.first, other.dates.last))
   Clash { other: found.dates, rest_days: part.rest_days }
 }
-
-// A window that ends after this day holds nothing that the one that ends on it doesn't.
-const last_day_of_calendar: DayNumber = 2_932_896
 
 // Of the windows that end on the days `first_end` to `last_end`, finds the earliest that the outing
 // would overdraw. If all the days that they cover have room together, then each window has, so most

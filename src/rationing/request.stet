@@ -2,6 +2,7 @@
 import json { Json }
 import ./machine { Machine, Name }
 import ./outing { Outing, Units }
+import ./span { Span, last_day_of_calendar }
 
 pub type Purpose = exhibition | research | demonstration
 pub type Days = Int where it >= 1
@@ -16,13 +17,24 @@ pub data Request is Json {
   machine: Name,
   requires: Requirement = :any_machine,
   outing: Outing,
+  // The days on which the outing may begin. By default that's just the first day that's asked.
+  may_start: Span? = none,
   // The least that would still be of use. By default that's one day, and one turn if any are asked.
   min_days: Days = 1,
   min_turns_per_day: Units? = none,
 }
   where min_days <= outing.dates.days(), "has a min_days that's more than it asks for",
     (min_turns_per_day else 0) <= outing.turns_per_day,
-    "has a min_turns_per_day that's more than it asks for"
+    "has a min_turns_per_day that's more than it asks for",
+    (may_start else outing.dates).touches(outing.dates.first, outing.dates.first),
+    "has a may_start that doesn't include the first day that it asks for",
+    (may_start?.days() else 1) <= 366, "has a may_start that's longer than 366 days",
+    (may_start?.last else outing.dates.first) + outing.dates.days() - 1 <= last_day_of_calendar,
+    "has a may_start that would let its outing end after 9999-12-31"
+
+pub fn Request.start_days(self) -> Span { @may_start else @outing.dates.first_days(1) }
+
+pub fn Request.can_move(self) -> Bool { @start_days().days() > 1 }
 
 pub fn Request.accepts(self, machine: Machine) -> Bool {
   match @requires {

@@ -1,6 +1,8 @@
 // Runs of whole days. They're kept as day numbers, since a tally subtracts a great many of them.
 import time
 
+pub const last_day_of_calendar: time.DayNumber = 2_932_896  // 9999-12-31
+
 // From `first` to `last`, including both. Its text is "2027-03-01/2027-03-10", as in ISO 8601, or
 // just "2027-03-01" for one day.
 pub data Span { first: time.DayNumber, last: time.DayNumber } where first <= last
