@@ -267,7 +267,7 @@ fn decide_with(ledger: Ledger, request: Request) -> Decision {
   claim is_offer_of(result, ledger, request)
 
   machine = ledger.machine.name
-  best = shortening.best_fit(ledger, request)
+  best = shortening.best_from(ledger, request, request.outing.dates.first)
   Decision {
     request,
     grant: best.map(outing => Grant { machine, outing }),

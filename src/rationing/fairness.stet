@@ -78,7 +78,7 @@ spec fn Collection.is_real(self, limit: Limit, decision: Decision) -> Bool {
 // part that's left unnamed can be all that stands in the way.
 spec fn accounts_for(limits: [Limit], machine: Name, given: Outing?, request: Request) -> Bool {
   every other: Outing {
-    if shortening.would_rather(other, given, request) {
+    if rules.would_rather(other, given, request) {
       any limit in limits { limit.machine == machine and limit.obstacle.rules_out(other) }
     }
   }

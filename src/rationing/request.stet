@@ -1,5 +1,6 @@
 // What an exhibition, a researcher or a demonstrator asks for.
 import json { Json }
+import time { DayNumber }
 import ./machine { Machine, Name }
 import ./outing { Outing, Units }
 import ./span { Span, last_day_of_calendar }
@@ -46,9 +47,15 @@ pub fn Request.accepts(self, machine: Machine) -> Bool {
 
 pub fn Request.fewest_turns(self) -> Units { @min_turns_per_day else min(1, @outing.turns_per_day) }
 
-// The outing that's asked for, cut down to its first `days` and to `turns_per_day`.
-pub fn Request.cut_to(self, days: Days, turns_per_day: Units) -> Outing {
+// Whether `day` is nearer than `other` to the first day that's asked, or as near and earlier.
+pub fn Request.prefers_start(self, day: DayNumber, other: DayNumber) -> Bool {
+  asked = @outing.dates.first
+  ((day - asked).abs(), day) < ((other - asked).abs(), other)
+}
+
+// The outing that's asked for, begun on `first` and cut down to `days` and to `turns_per_day`.
+pub fn Request.cut_to(self, first: DayNumber, days: Days, turns_per_day: Units) -> Outing {
   require days <= @outing.dates.days(), turns_per_day <= @outing.turns_per_day
 
-  Outing { ..@outing, dates: @outing.dates.first_days(days), turns_per_day }
+  Outing { ..@outing, dates: Span { first, last: first + days - 1 }, turns_per_day }
 }

@@ -92,18 +92,30 @@ pub spec fn can_bear(part: Part, outing: Outing, others: [Outing]) -> Bool {
     }
 }
 
-// The outing is what was asked for, or that with fewer days or turns, down to the least that's of
-// use.
+pub spec fn days(outing: Outing) -> Int { outing.dates.last - outing.dates.first + 1 }
+
+pub spec fn may_begin(day: Int, request: Request) -> Bool {
+  allowed = request.may_start else return day == request.outing.dates.first
+  allowed.first <= day <= allowed.last
+}
+
+// They differ at most in their dates and their turns.
+pub spec fn is_alike(a: Outing, b: Outing) -> Bool {
+  a.takes == b.takes
+    and a.lux_hours_per_day == b.lux_hours_per_day
+    and a.handling_minutes_per_day == b.handling_minutes_per_day
+    and a.km_each_way == b.km_each_way
+}
+
+// The outing begins on a day that's allowed. It's what was asked for, or that with fewer days or
+// turns, down to the least that's of use.
 pub spec fn is_usable(outing: Outing, request: Request) -> Bool {
   asked = request.outing
   fewest_turns = request.min_turns_per_day else if asked.turns_per_day == 0 { 0 } else { 1 }
-  outing.dates.first == asked.dates.first
-    and asked.dates.first + request.min_days - 1 <= outing.dates.last <= asked.dates.last
+  may_begin(outing.dates.first, request)
+    and request.min_days <= days(outing) <= days(asked)
     and fewest_turns <= outing.turns_per_day <= asked.turns_per_day
-    and outing.takes == asked.takes
-    and outing.lux_hours_per_day == asked.lux_hours_per_day
-    and outing.handling_minutes_per_day == asked.handling_minutes_per_day
-    and outing.km_each_way == asked.km_each_way
+    and is_alike(outing, asked)
 }
 
 pub spec fn meets_requirement(machine: Machine, request: Request) -> Bool {
@@ -116,10 +128,22 @@ pub spec fn will_do(machine: Machine, request: Request) -> Bool {
   meets_requirement(machine, request) and is_charged(request.outing, machine)
 }
 
-// `a` has more turns a day than `b`, or as many and at least as many days.
-pub spec fn is_as_good(a: Outing, b: Outing) -> Bool {
-  a.turns_per_day > b.turns_per_day
-    or (a.turns_per_day == b.turns_per_day and a.dates.last >= b.dates.last)
+pub spec fn days_moved(outing: Outing, request: Request) -> Int {
+  asked = request.outing.dates.first
+  max(outing.dates.first - asked, asked - outing.dates.first)
+}
+
+// Turns a day count first, then days, then the nearer first day, and then the earlier.
+pub spec fn is_as_good(a: Outing, b: Outing, request: Request) -> Bool {
+  if a.turns_per_day != b.turns_per_day { return a.turns_per_day > b.turns_per_day }
+  if days(a) != days(b) { return days(a) > days(b) }
+  days_moved(a, request) < days_moved(b, request)
+    or (days_moved(a, request) == days_moved(b, request) and a.dates.first <= b.dates.first)
+}
+
+// The requester could use `other`, and would rather have it than `best`.
+pub spec fn would_rather(other: Outing, best: Outing?, request: Request) -> Bool {
+  is_usable(other, request) and not (best is some(outing) and is_as_good(outing, other, request))
 }
 
 // Each request is there once, in order of rank, and ties are in the order that they were given.

@@ -4,7 +4,7 @@ import ./samples { asking, cranked, limited, original, visit }
 // The best fit, and the parts that set its limits.
 fn fit(take parts: List<Part>, request: Request) -> (Outing?, List<Text>) {
   ledger = Ledger(original("mill", parts, [visit(500, 500)]))
-  best = best_fit(ledger, request)
+  best = best_from(ledger, request, request.outing.dates.first)
   (best, limits(ledger, request, best).map(obstacle => obstacle.part))
 }
 
