@@ -288,6 +288,28 @@ test "a may_start has the first day, at most 366 days, and room for the whole ou
   })
 }
 
+test "an exhibition moves past the rest that follows a booking" with scenarios {
+  request = show(outing_on("2027-03-01/2027-08-31"), "2027-03-01/2027-03-31")
+  thomas = thomas_1850([outing_on("2027-02-15")])
+  with_tool(() => {
+    expect run_with([thomas], [request]).stdout == """
+      show (exhibition, rank 1): moved
+        asked: Thomas 1850, 2027-03-01/2027-08-31 (184 days), may start 2027-03-01/2027-03-31
+        given: Thomas 1850, 2027-03-02/2027-09-01 (184 days)
+        limit: lever of Thomas 1850 is out on 2027-02-15, and rests 14 days between outings
+
+      """
+    expect run_with([thomas_1850([])], [request]).stdout == """
+      show (exhibition, rank 1): granted
+        given: Thomas 1850, 2027-03-01/2027-08-31 (184 days)
+
+      """
+    printed = json.parse(run_with([thomas], [request], "--json -").stdout)
+    expect printed.root().item(0).at("verdict").text() == "moved"
+    expect printed.root().item(0).at("outing").at("dates").text() == "2027-03-02/2027-09-01"
+  })
+}
+
 test "a name can't forge a line of the report" with scenarios {
   with_tool(() => {
     expect run_changed(`"film"`, `"film\n  given: x"`).stdout.lines().size

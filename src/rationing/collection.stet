@@ -2,6 +2,7 @@
 import ./decision { Decision, Grant, Limit }
 import ./ledger { Ledger }
 import ./machine { Machine, Name }
+import ./moving
 import ./outing { Outing }
 import ./request { Request }
 import ./rules
@@ -192,8 +193,8 @@ spec fn outings_given(decisions: [Decision], machine: Str) -> [Outing] {
   })
 }
 
-// Prefers the machine that's asked for, even if shortened, then the first substitute that can do
-// all of the outing, and then the first that can do enough of it.
+// Prefers the machine that's asked for, even if moved or shortened, then the first substitute that
+// can do all of the outing, and then the first that can do enough of it.
 fn Collection.consider(self, request: Request) -> Decision {
   proved require @will_do(request.machine, request)
   claim result.request == request and @honors(result) and @has_room(result)
@@ -216,8 +217,8 @@ fn Collection.consider(self, request: Request) -> Decision {
       }
     }
 
-    invariant tried.first_where(each => each.grant?.outing == request.outing)?.grant?.machine
-      == names[..at].first_where(each => @can_lend(each, request.outing, request))
+    invariant tried.first_where(each => each.is_in_full())?.grant?.machine
+      == names[..at].first_where(each => @can_serve_in_full(each, request))
     invariant tried.first_where(each => each.grant is not none)?.grant?.machine
       == names[..at].first_where(each => @can_serve(each, request))
 
@@ -227,7 +228,7 @@ fn Collection.consider(self, request: Request) -> Decision {
     }
   }
 
-  chosen = tried.first_where(each => each.grant?.outing == request.outing)
+  chosen = tried.first_where(each => each.is_in_full())
     else tried.first_where(each => each.grant is not none)
   spec own_offer = own
   if chosen is some(proposal) {
@@ -267,11 +268,11 @@ fn decide_with(ledger: Ledger, request: Request) -> Decision {
   claim is_offer_of(result, ledger, request)
 
   machine = ledger.machine.name
-  best = shortening.best_from(ledger, request, request.outing.dates.first)
+  best = moving.best_fit(ledger, request)
   Decision {
     request,
     grant: best.map(outing => Grant { machine, outing }),
-    limits: shortening.limits(ledger, request, best).map(obstacle => Limit { machine, obstacle }),
+    limits: moving.limits(ledger, request, best).map(obstacle => Limit { machine, obstacle }),
   }
 }
 

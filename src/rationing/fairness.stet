@@ -17,6 +17,12 @@ spec fn Collection.can_serve(self, machine: Name, request: Request) -> Bool {
   any outing: Outing { @can_lend(machine, outing, request) }
 }
 
+spec fn Collection.can_serve_in_full(self, machine: Name, request: Request) -> Bool {
+  any outing: Outing {
+    @can_lend(machine, outing, request) and rules.is_in_full(outing, request)
+  }
+}
+
 spec fn Collection.substitutes_for(self, request: Request) -> [Name] {
   wanted = @ledgers.get(request.machine) else return []
   wanted.machine.substitutes
@@ -27,7 +33,7 @@ spec fn Collection.substitutes_for(self, request: Request) -> [Name] {
 spec fn Collection.machine_due(self, request: Request) -> Name? {
   if @can_serve(request.machine, request) { return request.machine }
   names = @substitutes_for(request)
-  names.first_where(name => @can_lend(name, request.outing, request))
+  names.first_where(name => @can_serve_in_full(name, request))
     else names.first_where(name => @can_serve(name, request))
 }
 
@@ -49,7 +55,7 @@ spec fn Collection.has_run_out(self, request: Request) -> Bool {
 }
 
 // A decision has to account for the machine that was asked for, and for the substitute that was
-// given or, after a refusal, every one that would have done. One that does it all needs no account.
+// given or, after a refusal, every one that would have done. One that does it as asked needs none.
 spec fn Collection.fell_short(self, machine: Name, decision: Decision) -> Bool {
   request = decision.request
   if decision.grant is some(given) {

@@ -80,6 +80,14 @@ pub fn Obstacle.blocks(self, outing: Outing) -> Bool {
   }
 }
 
+// The first day of the other outing, or the last of the window.
+pub fn Obstacle.date(self) -> DayNumber {
+  match @cause {
+    :rest(clash) => clash.other.first
+    :allowance(short) => short.window_end
+  }
+}
+
 fn Shortfall.window_start(self) -> Int { @window_end - @allowance.window_days + 1 }
 
 // What's booked is taken as a fact, even if it breaks the machine's limits.

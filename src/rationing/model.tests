@@ -9,7 +9,7 @@ import ./outing { Measure, Outing, Takes }
 import ./request { Request, Requirement }
 import ./span { Span }
 
-const horizon = 60  // Every window that touches an outing ends before this day.
+const horizon = 64  // Every window that touches an outing ends before this day.
 
 fn is_out(part: Part, outing: Outing, day: Int) -> Bool {
   outing.dates.first <= day <= outing.dates.last
@@ -70,14 +70,26 @@ fn first_limit(machine: Machine, outing: Outing) -> Limit? {
   none
 }
 
+fn length(outing: Outing) -> Int { outing.dates.last - outing.dates.first + 1 }
+
 // Every outing that the requester could use, with the best first.
 fn choices(request: Request) -> List<Outing> {
   asked = request.outing
   fewest = request.min_turns_per_day else if asked.turns_per_day == 0 { 0 } else { 1 }
+  allowed = request.may_start else Span { first: asked.dates.first, last: asked.dates.first }
+  var starts = List<Int>()
+  for distance in 0..horizon {
+    for first in [asked.dates.first - distance, asked.dates.first + distance] {
+      if allowed.first <= first <= allowed.last { starts.push_unique(first) }
+    }
+  }
+
   var found = List<Outing>()
   for turns_per_day in reverse fewest..asked.turns_per_day + 1 {
-    for last in reverse asked.dates.first + request.min_days - 1..asked.dates.last + 1 {
-      found.push(Outing { ..asked, turns_per_day, dates: Span { ..asked.dates, last } })
+    for days in reverse request.min_days..length(asked) + 1 {
+      for first in starts {
+        found.push(Outing { ..asked, turns_per_day, dates: Span { first, last: first + days - 1 } })
+      }
     }
   }
 
@@ -114,12 +126,41 @@ fn limits_for(machine: Machine, denied: [Outing]) -> List<Limit> {
   found
 }
 
-// What the machine can offer, and what stops more days and then more turns. If it can offer
-// nothing, the limits are what stops every length, with the fewest turns that are of use.
+fn has_leeway(request: Request) -> Bool { request.may_start?.first != request.may_start?.last }
+
+// The limits of a request that can move, by the four steps in NOTES.md. `better` has the best
+// first.
+fn limits_with_leeway(machine: Machine, better: [Outing]) -> List<Limit> {
+  denied = better
+    .filter(each => better.last_where(other => other.dates == each.dates) == each)
+    .sorted_by(each => (-each.dates.first, each.turns_per_day, each.dates.last))
+  var found = List<Limit>()
+  for outing in denied {
+    if stop_all(found, machine, [outing]) { continue }
+    found.push(first_limit(machine, outing) else panic("it was denied"))
+  }
+
+  found.sort_by(limit => match limit.obstacle.cause {
+    :rest(clash) => clash.other.first
+    :allowance(short) => short.window_end
+  })
+
+  for limit in copy found {
+    others = found.filter(each => each != limit)
+    if stop_all(others, machine, denied) { found = others }
+  }
+
+  found
+}
+
+// What the machine can offer. If the request can't move, the limits are what stops more days and
+// then more turns or, with no offer, what stops every length with the fewest turns that are of use.
 fn offer(machine: Machine, request: Request) -> Decision {
   usable = choices(request)
   best = usable.first_where(each => first_limit(machine, each) is none)
-  limits = if best is some(outing) {
+  limits = if has_leeway(request) {
+    limits_with_leeway(machine, usable[..usable.find_where(each => each == best) else usable.size])
+  } else if best is some(outing) {
     turns = outing.turns_per_day
     last = outing.dates.last
     longer = usable.filter(each => each.turns_per_day == turns and each.dates.last > last)
@@ -143,7 +184,11 @@ fn expected_decision(machines: Map<Name, Machine>, request: Request) -> Decision
     .filter(other => other.kind == :original or request.requires != :original)
     .filter(other => request.outing.takes != :papers or other.parts.any(part => part.is_paper))
     .map(other => offer(other, request))
-  in_full = offers.filter(each => each.limits.is_empty())
+  in_full = offers.filter(
+    each => each.grant is some(grant)
+      and length(grant.outing) == length(request.outing)
+      and grant.outing.turns_per_day == request.outing.turns_per_day
+  )
   in_part = offers.filter(each => each.grant is not none)
   if (in_full + in_part).first() is some(chosen) {
     return Decision { request, grant: chosen.grant, limits: own.limits + chosen.limits }
@@ -197,6 +242,8 @@ fn draw_request(edit rng: Rng, id: Str, machine: Machine) -> Request {
   outing = draw_outing(edit rng, machine.parts)
   var requires = Requirement.all[rng.below(3)]
   if requires == :original and machine.kind == :replica { requires = :any_machine }
+  first = outing.dates.first
+  leeway = Span { first: max(0, first - rng.below(6)), last: first + rng.below(6) }
   Request {
     id,
     rank: rng.below(3),
@@ -204,6 +251,7 @@ fn draw_request(edit rng: Rng, id: Str, machine: Machine) -> Request {
     machine: machine.name,
     requires,
     outing,
+    may_start: if rng.below(2) == 0 { none } else { leeway },
     min_days: 1 + rng.below(outing.dates.last - outing.dates.first + 1),
     min_turns_per_day: if rng.below(2) == 0 { none } else { rng.below(outing.turns_per_day + 1) },
   }
@@ -318,9 +366,49 @@ test "lifting the limits of every part that isn't named would give nothing more"
   }
 }
 
+// This doesn't depend on the rule that chooses among the sets that would do.
+test "if a request can move, its limits rule out all that's better, with none to spare" (
+  seed: u64,
+) {
+  var rng = random.new(seed)
+  for _ in 0..10 {
+    var machine = draw_machine(edit rng, "a", [])
+    machine.booked.append(List.filled_by(rng.below(3), _ => draw_outing(edit rng, machine.parts)))
+    request = draw_request(edit rng, "r", machine)
+    if not has_leeway(request) { continue }
+    decision = decide_afresh([machine], [request])[0]
+    usable = choices(request)
+    better = usable[..usable.find_where(each => each == decision.grant?.outing) else usable.size]
+    limits = decision.limits
+    expect stop_all(limits, machine, better)
+    for at in 0..limits.size {
+      expect not stop_all(limits[..at] + limits[at + 1..], machine, better)
+    }
+  }
+}
+
+// The museums above seldom move an outing past two obstacles, as that takes more leeway.
+test "long moves through a crowded diary match the model's" {
+  var rng = random.new(1), moves_with_several_limits = 0
+  for _ in 0..500 {
+    var machine = draw_machine(edit rng, "a", [])
+    machine.booked.append(List.filled_by(3, _ => draw_outing(edit rng, machine.parts)))
+    request = Request {
+      ..draw_request(edit rng, "r", machine),
+      may_start: Span { first: 0, last: 40 },
+    }
+
+    decision = decide_afresh([machine], [request])[0]
+    expect decision == offer(machine, request)
+    if decision.verdict() == :moved and decision.limits.size > 1 { moves_with_several_limits += 1 }
+  }
+
+  expect moves_with_several_limits >= 20
+}
+
 test "the museums that are drawn lead to every verdict, often" {
   var decisions = List<Decision>()
-  for seed in 0..300 { decisions.append(compare_with_model(u64(seed))) }
+  for seed in 0..900 { decisions.append(compare_with_model(u64(seed))) }
   for verdict in Verdict.all {
     expect decisions.count(each => each.verdict() == verdict) >= 100
   }

@@ -104,6 +104,6 @@ proof fn only_one_grant_is_due(
   }
 
   prove every name: Name {
-    one.can_lend(name, request.outing, request) == another.can_lend(name, request.outing, request)
+    one.can_serve_in_full(name, request) == another.can_serve_in_full(name, request)
   }
 }

@@ -47,6 +47,12 @@ pub fn Request.accepts(self, machine: Machine) -> Bool {
 
 pub fn Request.fewest_turns(self) -> Units { @min_turns_per_day else min(1, @outing.turns_per_day) }
 
+// Whether the outing has all the days and turns that are asked, whenever it begins.
+pub fn Request.is_met_by(self, outing: Outing) -> Bool {
+  outing.dates.days() == @outing.dates.days()
+    and Outing { ..outing, dates: @outing.dates } == @outing
+}
+
 // Whether `day` is nearer than `other` to the first day that's asked, or as near and earlier.
 pub fn Request.prefers_start(self, day: DayNumber, other: DayNumber) -> Bool {
   asked = @outing.dates.first

@@ -118,6 +118,14 @@ pub spec fn is_usable(outing: Outing, request: Request) -> Bool {
     and is_alike(outing, asked)
 }
 
+// It's all that was asked for, though it may begin on another day.
+pub spec fn is_in_full(outing: Outing, request: Request) -> Bool {
+  asked = request.outing
+  days(outing) == days(asked)
+    and outing.turns_per_day == asked.turns_per_day
+    and is_alike(outing, asked)
+}
+
 pub spec fn meets_requirement(machine: Machine, request: Request) -> Bool {
   not (request.requires == :original and machine.kind == :replica)
     and not (request.requires == :this_machine and machine.name != request.machine)

@@ -17,6 +17,8 @@ pub fn Span.between(first: time.Date, last: time.Date) -> Span? {
 
 pub fn Span.days(self) -> Int { @last - @first + 1 }
 
+pub fn Span.each_day(self) -> List<time.DayNumber> { List.filled_by(@days(), i => @first + i) }
+
 pub fn Span.first_days(self, count: Int) -> Span {
   require 1 <= count <= @days()
 
