@@ -37,9 +37,13 @@ def run(title, machines, requests, timeout=None):
     return decisions
 
 
+def span(first, days):
+    return "/".join(str(START + datetime.timedelta(day)) for day in (first, first + days - 1))
+
+
 def draw_outing(first, days):
     return {
-        "dates": "/".join(str(START + datetime.timedelta(day)) for day in (first, first + days - 1)),
+        "dates": span(first, days),
         "turns_per_day": rng.randrange(60),
         "lux_hours_per_day": rng.randrange(400),
         "handling_minutes_per_day": rng.randrange(60),
@@ -128,6 +132,14 @@ for title, sizes in [
     for machine in machines[:20]:
         audit(machine, decisions)
 
+machines, requests = draw_museum(200, 14, 1000)
+for request in requests:
+    request["may_start"] = span(day_range(request["outing"])[0] - rng.randrange(90), 90)
+decisions = run("200 machines, 1,000 requests with 90 first days", machines, requests, timeout=60)
+assert any(each["verdict"] == "moved" for each in decisions)
+for machine in machines[:20]:
+    audit(machine, decisions)
+
 # A diary that's kept with the newest entry first. This takes under a second, but minutes if a loan is
 # cut back past one booking at a time.
 booked = [draw_outing(day, 1) for day in reversed(range(PAST + 2 * 365))]
@@ -155,3 +167,17 @@ request = {
 [decision] = run("10,000 years", [{"name": "mill", "kind": "original", "parts": [gear]}], [request])
 assert decision["outing"]["turns_per_day"] == MOST // 1_000_000
 assert decision["outing"]["dates"] == "0000-01-01/2737-11-27"
+
+# The same with the most first days, where each earlier one gives a day more before a booking.
+mill = {
+    "name": "mill",
+    "kind": "original",
+    "parts": [{**gear, "rest_days": 0}],
+    "booked": [{"dates": "2000-01-01"}],
+}
+request["min_days"] = 1
+request["outing"].update(dates="0000-12-31/9999-12-31", turns_per_day=MOST // 1_000_000)
+request["may_start"] = "0000-01-01/0000-12-31"
+[decision] = run("10,000 years, with 366 first days", [mill], [request], timeout=60)
+assert decision["outing"]["dates"] == "0000-01-01/1999-12-31"
+assert [limit["reason"] for limit in decision["limits"]] == ["is out on 2000-01-01"]

@@ -98,7 +98,7 @@ pub fn Ledger.obstacle(self, outing: Outing) -> Obstacle? {
   claim (result is none) == @fits(outing)
   claim if result is some(found) { @is_true(found, outing) and found.rules_out(outing) }
 
-  others = @machine.booked + @granted
+  others = @outings_near(outing.dates)
   for part in @machine.parts {
     if not part.goes_with(outing.takes) { continue }
     if clash(others, part, outing) is some(found) {
@@ -115,6 +115,13 @@ pub fn Ledger.obstacle(self, outing: Outing) -> Obstacle? {
   }
 
   none
+}
+
+// Leaves out the outings that no rest and no window can reach from these dates. Each part goes
+// through the list several times, and a request that can move asks about many dates.
+fn Ledger.outings_near(self, dates: Span) -> List<Outing> {
+  reach = @machine.longest_period()
+  (@machine.booked + @granted).filter(other => other.dates.days_apart(dates) < reach)
 }
 
 // Promises the outing, or else changes nothing and returns what's in its way.

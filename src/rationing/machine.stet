@@ -42,3 +42,18 @@ pub data Machine is Json {
 }
 
 pub fn Machine.has_any(self, takes: Takes) -> Bool { @parts.any(part => part.goes_with(takes)) }
+
+// The days in the longest of its parts' rests and windows.
+internal fn Machine.longest_period(self) -> Int {
+  claim every part in @parts {
+    part.rest_days <= result and every each in part.allowances { each.window_days <= result }
+  }
+
+  var longest = 0
+  for part in @parts {
+    longest = max(longest, part.rest_days)
+    for allowance in part.allowances { longest = max(longest, allowance.window_days) }
+  }
+
+  longest
+}
