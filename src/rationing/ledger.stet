@@ -121,7 +121,9 @@ pub fn Ledger.obstacle(self, outing: Outing) -> Obstacle? {
 // through the list several times, and a request that can move asks about many dates.
 fn Ledger.outings_near(self, dates: Span) -> List<Outing> {
   reach = @machine.longest_period()
-  (@machine.booked + @granted).filter(other => other.dates.days_apart(dates) < reach)
+  var near = @machine.booked + @granted
+  near.retain(other => other.dates.days_apart(dates) < reach)
+  near
 }
 
 // Promises the outing, or else changes nothing and returns what's in its way.
