@@ -17,6 +17,10 @@ pub spec fn Gain.has(self, other: Outing) -> Bool {
     and rules.is_alike(other, @shortest)
 }
 
+pub spec fn Gain.has_with_fewest_turns(self, other: Outing) -> Bool {
+  @has(other) and other.turns_per_day == @shortest.turns_per_day
+}
+
 // Each of its lengths is one that the requester would rather have than `best`.
 pub spec fn Gain.improves_on(self, best: Outing?, request: Request) -> Bool {
   rules.would_rather(@shortest, best, request)

@@ -30,6 +30,12 @@ pub fn Part.goes_with(self, takes: Takes) -> Bool {
   }
 }
 
+fn Part.longest_period(self) -> Int {
+  claim @rest_days <= result and every each in @allowances { each.window_days <= result }
+
+  max(@rest_days, @allowances.max_by(each => each.window_days)?.window_days else 1)
+}
+
 pub type Kind = original | replica
 
 pub data Machine is Json {
@@ -49,11 +55,5 @@ internal fn Machine.longest_period(self) -> Int {
     part.rest_days <= result and every each in part.allowances { each.window_days <= result }
   }
 
-  var longest = 0
-  for part in @parts {
-    longest = max(longest, part.rest_days)
-    for allowance in part.allowances { longest = max(longest, allowance.window_days) }
-  }
-
-  longest
+  @parts.map(part => part.longest_period()).max() else 0
 }

@@ -113,6 +113,7 @@ pub spec fn is_real_limit(
 // days and then what stops more turns a day, or if there's no fit, what stops all that's of use.
 pub fn limits(ledger: Ledger, request: Request, best: Outing?) -> List<Obstacle> {
   proved require is_best_fit(best, ledger, request)
+  claim has_no_repeats(result)
   claim every obstacle in result { is_real_limit(obstacle, best, ledger, request) }
   claim every other: Outing {
     if rules.would_rather(other, best, request)
@@ -122,11 +123,37 @@ pub fn limits(ledger: Ledger, request: Request, best: Outing?) -> List<Obstacle>
   }
 
   var found = List<Obstacle>()
-  for gain in gains(request, best, request.outing.dates.first) {
-    for obstacle in obstacles(ledger, gain) { found.push_unique(obstacle) }
+  better = gains(request, best, request.outing.dates.first)
+  for at, gain in better {
+    invariant every obstacle in found { is_real_limit(obstacle, best, ledger, request) }
+    invariant every done in better[..at] {
+      every other: Outing {
+        if done.has(other) {
+          any obstacle in found { obstacle.rules_out(other) }
+        }
+      }
+    }
+
+    found.append(obstacles(ledger, gain))
   }
 
-  found
+  first_mentions(found)
+}
+
+pub spec fn has_no_repeats(found: [Obstacle]) -> Bool {
+  every j in 0..found.size {
+    every i in 0..j { found[i] != found[j] }
+  }
+}
+
+fn first_mentions(found: [Obstacle]) -> List<Obstacle> {
+  claim has_no_repeats(result)
+  claim every obstacle in found { result.has(obstacle) }
+  claim every obstacle in result { found.has(obstacle) }
+
+  var kept = List<Obstacle>()
+  for obstacle in found { kept.push_unique(obstacle) }
+  kept
 }
 
 // An obstacle, and the last day of the longest outing that it's needed to rule out.
@@ -136,9 +163,7 @@ data Bar { obstacle: Obstacle, last: DayNumber }
 // one for the shortest first. One is enough unless travel stops only some lengths.
 fn obstacles(ledger: Ledger, gain: Gain) -> List<Obstacle> {
   proved require every other: Outing {
-    if gain.has(other) and other.turns_per_day == gain.shortest.turns_per_day {
-      not ledger.fits(other)
-    }
+    if gain.has_with_fewest_turns(other) { not ledger.fits(other) }
   }
 
   claim every obstacle in result {

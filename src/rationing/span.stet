@@ -17,7 +17,14 @@ pub fn Span.between(first: time.Date, last: time.Date) -> Span? {
 
 pub fn Span.days(self) -> Int { @last - @first + 1 }
 
-pub fn Span.each_day(self) -> List<time.DayNumber> { List.filled_by(@days(), i => @first + i) }
+pub fn Span.each_day(self) -> List<time.DayNumber> {
+  claim every day in result { @first <= day <= @last }
+  claim every day: time.DayNumber {
+    if @first <= day <= @last { result.get(day - @first) == day and result.has(day) }
+  }
+
+  List.filled_by(@days(), i => @first + i)
+}
 
 pub fn Span.first_days(self, count: Int) -> Span {
   require 1 <= count <= @days()
