@@ -33,7 +33,6 @@ pub fn best_fit(ledger: Ledger, request: Request) -> Outing? {
   starts = request.start_days().each_day().sorted_by(day => -(day - asked).trailing_zeros())
   prove every day: DayNumber { starts.has(day) == rules.may_begin(day, request) }
   for at, first in starts {
-    invariant are_true(known, ledger, request.outing)
     invariant if best is some(outing) { rules.is_usable(outing, request) and ledger.fits(outing) }
     invariant every other: Outing {
       if rules.would_rather(other, best, request) and ledger.fits(other) {
@@ -63,7 +62,6 @@ pub fn limits(ledger: Ledger, request: Request, best: Outing?) -> List<Obstacle>
   claim shortening.has_no_repeats(result)
   claim if request.can_move() { has_none_to_spare(result, best, request) }
 
-  prove rules.would_rather(request.outing, best, request) == (best != request.outing)
   if request.can_move() {
     limits_on_all_days(ledger, request, best)
   } else {
@@ -122,7 +120,6 @@ fn all_gains(request: Request, best: Outing?) -> List<Gain> {
   starts = request.start_days()
   var better = List<Gain>()
   for first in reverse starts.first..starts.last + 1 {
-    invariant every gain in better { gain.improves_on(best, request) }
     invariant every other: Outing {
       if rules.would_rather(other, best, request) and other.dates.first >= first {
         any gain in better { gain.has(other) }
@@ -204,12 +201,6 @@ fn rule_out(ledger: Ledger, gain: Gain, edit known: List<Finding>) -> Bool {
   var next = shortest_unexplained(known, gain)
   while next is some(outing) {
     invariant is_shortest_unexplained(next, known, gain)
-    invariant every each in old known { known.has(each) }
-    invariant every each in known {
-      (old known).has(each)
-        or (ledger.is_true(each.obstacle, gain.shortest)
-          and gain.has_with_fewest_turns(each.outing))
-    }
 
     decreases if next is some(left) { gain.last_end + 1 - left.dates.last } else { 0 }
 
@@ -273,9 +264,7 @@ fn without_spares(take findings: List<Finding>, better: [Gain]) -> List<Finding>
 
   var at = 0
   while at < findings.size {
-    invariant 0 <= at <= findings.size
     invariant every each in findings { (old findings).has(each) }
-    invariant every gain in better { covers(findings, gain) }
     invariant every i in 0..at { is_needed(i, findings, better) }
     decreases findings.size - at
 
@@ -324,8 +313,4 @@ proof fn needed_are_not_spare(
   require every gain in better { gain.improves_on(best, request) }
   require every at in 0..findings.size { is_needed(at, findings, better) }
   claim has_none_to_spare(findings.map(finding => finding.obstacle), best, request)
-
-  prove every other: Outing {
-    if is_among(other, better) { rules.would_rather(other, best, request) }
-  }
 }

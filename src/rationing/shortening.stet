@@ -208,10 +208,7 @@ fn obstacles(ledger: Ledger, gain: Gain) -> List<Obstacle> {
     }
 
     outing = gain.ending_on(last)
-    if bars.last() is some(bar) and bar.obstacle.blocks(outing) {
-      proof rules_out_all_between(bar.obstacle, gain, last, last)
-      continue
-    }
+    if bars.last() is some(bar) and bar.obstacle.blocks(outing) { continue }
 
     obstacle = ledger.obstacle(outing) else panic("more than the best fit doesn't fit")
 
