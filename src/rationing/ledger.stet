@@ -117,12 +117,18 @@ pub fn Ledger.obstacle(self, outing: Outing) -> Obstacle? {
   none
 }
 
-// Leaves out the outings that no rest and no window can reach from these dates. Each part goes
-// through the list several times, and a request that can move asks about many dates.
+// All the outings that a rest or a window can reach from these dates, and seldom any others. Each
+// part goes through the list several times, and a request that can move asks about many dates.
 fn Ledger.outings_near(self, dates: Span) -> List<Outing> {
   reach = @machine.longest_period()
   var near = @machine.booked + @granted
-  near.retain(other => other.dates.days_apart(dates) < reach)
+
+  // Trimming is wasted if a window covers the whole history, and the list's ends are a good guide.
+  ends = [near.first()?.dates, @machine.booked.last()?.dates]
+  if ends.any(end => end is some(other) and other.days_apart(dates) >= reach) {
+    near.retain(other => other.dates.days_apart(dates) < reach)
+  }
+
   near
 }
 
