@@ -35,7 +35,11 @@ pub data Request is Json {
 
 pub fn Request.start_days(self) -> Span { @may_start else @outing.dates.first_days(1) }
 
-pub fn Request.can_move(self) -> Bool { @start_days().days() > 1 }
+pub fn Request.can_move(self) -> Bool {
+  claim result == (@may_start is some(allowed) and allowed.first < allowed.last)
+
+  @start_days().days() > 1
+}
 
 pub fn Request.accepts(self, machine: Machine) -> Bool {
   match @requires {

@@ -166,6 +166,7 @@ fn obstacles(ledger: Ledger, gain: Gain) -> List<Obstacle> {
     if gain.has_with_fewest_turns(other) { not ledger.fits(other) }
   }
 
+  claim not result.is_empty()
   claim every obstacle in result {
     ledger.is_true(obstacle, gain.shortest)
       and any last in gain.shortest.dates.last..=gain.last_end {
