@@ -1,7 +1,7 @@
 # Rationing wear on museum machines
 
 A library, and a small command, that share each antique calculator's allowance of crank turns,
-light, handling and travel among ranked requests. Each request is granted, shortened, given a
+light, handling and travel among ranked requests. Each request is granted, moved, shortened, given a
 replica or a sister machine, or refused, and the answer names the part that set the limit.
 
     stet build -o tmp/ration
@@ -13,6 +13,14 @@ One of the five answers in [examples/museum.txt](examples/museum.txt) is:
       asked: Thomas 1850, 2027-03-01/2027-04-30 (61 days), 400 lux-hours a day, 320 km each way
       given: Thomas 1850, 2027-03-01/2027-03-30 (30 days), 400 lux-hours a day, 320 km each way
       limit: manual of Thomas 1850 allows 12000 lux-hours in the 365 days to 2027-03-31, and other outings use 0
+
+A request that says `"may_start": "2027-03-01/2027-03-31"` can begin on any of those days. If the
+machine is still resting on the first, it's moved:
+
+    show (exhibition, rank 1): moved
+      asked: Thomas 1850, 2027-03-01/2027-08-31 (184 days), may start 2027-03-01/2027-03-31
+      given: Thomas 1850, 2027-03-02/2027-09-01 (184 days)
+      limit: lever of Thomas 1850 is out on 2027-02-15, and rests 14 days between outings
 
 `-` in place of the file reads standard input, and `--json` prints the answers as JSON. The exit
 code is 0 if every request was decided, even by a refusal, 1 for a mistake in the input, 2 for a
@@ -44,6 +52,7 @@ All numbers are whole, and an unknown field is a mistake. Fields in bold are req
 | | **`rank`** | The lowest number is served first. Ties go in the order given. |
 | | **`purpose`** | `exhibition`, `research` or `demonstration`. It's only a label. |
 | | `requires` | `any_machine` (the default), `original`, which allows a sister, or `this_machine`. |
+| | `may_start` | The days on which the outing may begin, written like `dates`. It includes the asked first day, which is the default. It has at most 366 days, and from its last the whole outing has to end by 9999-12-31. |
 | | `min_days`, `min_turns_per_day` | The least that's of use. The defaults are 1 day, and 1 turn if any are asked. |
 
 **A booking of `papers` is charged only to the parts that are marked `is_paper`.** On a machine that
@@ -52,11 +61,15 @@ bookings of `papers` off too. If the machine has another paper, the program can'
 was forgotten, and the unmarked part isn't charged.
 
 ## How a request is decided
-1. It's **granted** if every part that it takes has room in every window, and gets its rest.
-2. Otherwise it's **shortened**, to the most turns a day that fit and then the most days.
-3. If not even the least that's of use fits, it's **substituted**: by the first substitute that can
-   do it all, or else by the first that can do enough of it.
-4. Otherwise it's **refused**.
+An outing fits if every part that it takes has room in every window, and gets its rest. A machine's
+best, from any allowed first day, has the most turns a day, then the most days, then the first day
+nearest to the one asked, and then the earlier.
+1. It's **granted** if it fits as asked.
+2. It's **moved** if its machine can give all its days and turns from another first day.
+3. Otherwise it's **shortened** to its machine's best, which may begin on another day too.
+4. If not even the least that's of use fits, it's **substituted**: by the first substitute that can
+   give all its days and turns, or else by the first that can give enough. It gets that one's best.
+5. Otherwise it's **refused**.
 
 ## The library
 In your own project, run `stet add DIR museum/rationing`, where DIR is this folder, and then
@@ -65,7 +78,8 @@ src/rationing/. It reads no files and no clock.
 
 Make a `Collection` of `Machine`s, and call `allocate` with a list of `Request`s to get a `Decision`
 for each. The collection remembers its grants from one call to the next, so ranks only compete
-within a call.
+within a call. Building a `Request` whose `may_start` or minimums break the rules above panics, and
+reading one from JSON fails.
 [examples/demo.stet](examples/demo.stet) is a whole program:
 
     stet build examples/demo.stet -o tmp/demo && tmp/demo
@@ -78,18 +92,22 @@ defined in [rules.stet](src/rationing/rules.stet) and [fairness.stet](src/ration
 - Every grant leaves each part that it takes its rest days, before and after every other outing.
 - A request that requires an original is never given a replica, and one that requires
   `this_machine` is never given another.
-- Nobody is given more than they asked for, or less than the least that they could use.
+- Nobody is given more days or turns than they asked for, or less than the least that they could use.
+- An outing begins on a day that its request allows. Its first day changes only for a gain: no nearer
+  allowed day on that machine would give as much.
 - Requests are decided in order of rank, each once, and ties in the order given.
-- A request gets the machine that the four steps above call for, counting just what's booked and
-  what was granted before its turn. On that machine it gets the most turns a day, and then the most
-  days, that fit from its first day.
-- A request is refused exactly when nothing of use fits from its first day, either on its machine or
-  on any of that machine's substitutes that it accepts and that has something that it takes.
+- A request gets the machine that the five steps above call for, counting just what's booked and
+  what was granted before its turn. It gets that machine's best, from any allowed first day.
+- A request is refused exactly when nothing of use fits from any allowed first day, either on its
+  machine or on any of that machine's substitutes that it accepts and that has something that it takes.
 - A decision names a limit for each machine that fell short, and for no other. Those are the machine
-  that was asked for, unless it does it all, a substitute that's shortened, and after a refusal
+  that was asked for, unless it's granted, a substitute that's moved or shortened, and after a refusal
   every substitute that would have done. Each limit names a real part with true figures, and rules
   out something that the requester could use and would rather have from that machine.
-  Together, a machine's limits rule out all such outings.
+  Together, a machine's limits rule out all such outings, from every allowed first day.
+- The limits that are worked out for one machine have no repeat and, if the request can move, none
+  to spare ([moving.stet](src/rationing/moving.stet)). That a decision gives each machine's list
+  just once is only tested.
 - Adding a request to a call, or removing one, changes no grant or refusal that's decided before it
   in that call ([priority.stet](src/rationing/priority.stet)).
 - Every booking that's accepted, and every grant, is charged to at least one part.
@@ -102,17 +120,19 @@ defined in [rules.stet](src/rationing/rules.stet) and [fairness.stet](src/ration
   proofs say nothing of time or memory.
 
 These are only tested:
-- Which limits are named when several would do, their order, that none is to spare among those for
-  days, for turns or for a refusal, and that a request leaves the limits of the decisions above it
-  as they were. Whole decisions, limits and all, are compared with a day-by-day model on random
-  museums, in one call and over several.
+- Which limits are named when several would do, their order, and that a request leaves the limits of
+  the decisions above it as they were. Whole decisions, limits and all, are compared with a
+  day-by-day model on random museums, in one call and over several.
+- For a request that can't move, that no limit is to spare among those for days, for turns or for a
+  refusal.
 - Which mistake is reported, such as which booking or which repeated substitute it names.
 - That a refusal goes through each substitute only once.
 - That all the grants of several calls can be booked together, and then count as they did before.
 - The command: reading the JSON and its dates, printing the decisions, and its messages and exit
-  codes. The ranges of numbers, and the rules within one part, outing or request, are checked at run
-  time as each is read.
+  codes. The ranges of numbers, and the rules within one part, outing or request, such as those for
+  `may_start`, are checked at run time as each is read.
 - Speed. test/large.py runs 10,000 requests on 200 machines with 27 years of history, which takes
-  about 4 seconds, and audits the grants of 20 of them. Each request looks at all of its machine's
+  about 2 seconds, and audits the grants of 20 of them. It does the same for 1,000 requests with 90
+  first days each, which takes a little less. Each request looks at all of its machine's
   outings, so twice the requests for one machine can take four times as long.
 - That another project can add the library and call it (test/package.sh).
