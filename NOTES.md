@@ -1,11 +1,11 @@
 # Notes
 
 ## Open questions about the spec
-- **Should one line be able to stand for many windows of the same allowance?** A limit names one
-  window, so a short window can still take a line for each day that a request may start. Say that a
-  crank allows 40 turns a day, and 60 are asked on any one of 90 days. The request is cut to 40, with
-  90 limits, and none is to spare, since each rules out only its own day. "Allows 40 turns on any
-  day" would say it once, but that's a new kind of limit, which library callers would see too.
+- **Should a limit stay if one with no date leaves it nothing to explain?** Say that a lever allows 60
+  turns a day and is out on 20 June, and 80 turns are asked for 10 June or any other day in June.
+  "Allows 60 turns on any day" rules out the 20th too, so "is out on 2027-06-20" is to spare. The
+  ticket "Say an allowance once" has other limits keep their wording and order, but it doesn't lift
+  rule 12. So that limit is dropped. To keep it, rule 12 would have to say less.
 
 ## Rules that must always hold
 1. No grant takes any part or paper beyond an allowance in any rolling window, counting past use,
@@ -29,6 +29,9 @@
 11. A request is refused only if nothing of use fits, from any allowed first day, on its machine or
     on any substitute that would do.
 12. No decision gives the same limit twice. If the request can move, no limit is to spare.
+13. A request that can move never gets two limits for one allowance that both say that other outings
+    use 0.
+14. A limit with no date names a real allowance of that part, with its true figures.
 
 ## Other rules
 - A sister counts as an original, and `this_machine` rules sisters out.
@@ -68,6 +71,10 @@
   3. The limits are put in order of the date that each names: the other outing's first day, or the
      window's last. Ties stay as they were found.
   4. In that order, each is dropped if those that remain rule out everything better without it.
+  5. If two or more that remain are for one allowance of one part, and say that other outings use 0,
+     they become one limit with no date, where the first of them stood. One alone keeps its date.
+  6. Step 4 is done again, since a limit with no date rules out more than those that it stands for.
+     That can drop a limit of any kind, even another that has no date.
 - One mistake in the input leaves every request undecided. These are mistakes: a repeated machine
   name, request id, or part name within a machine; an unknown machine; a machine that's its own
   substitute; turns on an outing of only papers; a request for only the papers of a machine that has
