@@ -36,7 +36,11 @@ fn limit_json(limit: Limit) -> LimitJson {
   LimitJson {
     machine: limit.machine,
     part: limit.obstacle.part,
-    measure: if cause is :allowance(short) { short.allowance.measure } else { none },
+    measure: match cause {
+      :rest(_) => none
+      :allowance(short) => short.allowance.measure
+      :any_window(allowance) => allowance.measure
+    },
     reason: explain(cause),
   }
 }
@@ -96,6 +100,11 @@ fn explain(cause: Cause) -> Text {
       }
 
       "allows {amount(allowance.limit, allowance.measure)} {period}, and other outings use {short.used}"
+    }
+    :any_window(allowance) => {
+      days = allowance.window_days
+      period = if days == 1 { "on any day" } else { "in any {days.with_noun("day")}" }
+      "allows {amount(allowance.limit, allowance.measure)} {period}"
     }
   }
 }

@@ -1,6 +1,7 @@
 // The proofs stop at a Decision, so these check that what's printed says the same.
 import ./rationing/collection { Collection }
-import ./rationing/machine { Machine, Part }
+import ./rationing/ledger { Obstacle }
+import ./rationing/machine { Allowance, Machine, Part }
 import ./rationing/samples { asking, cranked, limited, original, visit }
 import ./rationing/request { Request }
 
@@ -51,4 +52,28 @@ test "the days that an outing may start on end the line that says what was asked
   request = Request { ..asking("mill", cranked(1, 2, 3)), may_start: visit(0, 9).dates }
   expect as_text([Decision { request, grant: none, limits: [] }]).lines()[1]
     == "  asked: mill, 1970-01-02/1970-01-03 (2 days), 3 turns a day, may start 1970-01-01/1970-01-10"
+}
+
+test "a limit with no date is printed with its allowance, as text and as JSON" {
+  (allowance, reason) = each(
+    (Allowance { measure: :turns, limit: 60, window_days: 1 }, "allows 60 turns on any day"),
+    (
+      Allowance { measure: :light, limit: 12000, window_days: 3650 },
+      "allows 12000 lux-hours in any 3,650 days",
+    ),
+    (
+      Allowance { measure: :handling, limit: 1, window_days: 2 },
+      "allows 1 handling minute in any 2 days",
+    ),
+    (Allowance { measure: :travel, limit: 0, window_days: 30 }, "allows 0 km in any 30 days"),
+  )
+  limit = Limit {
+    machine: "mill",
+    obstacle: Obstacle { part: "lever", cause: :any_window(allowance) },
+  }
+
+  decision = Decision { request: asking("mill", visit(0, 0)), grant: none, limits: [limit] }
+  expect as_text([decision]).lines()[2] == "  limit: lever of mill {reason}"
+  expect json.decode_strict<List<DecisionJson>>(as_json([decision]))[0].limits
+    == [LimitJson { machine: "mill", part: "lever", measure: allowance.measure, reason }]
 }

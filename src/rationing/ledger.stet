@@ -38,6 +38,7 @@ pub spec fn Ledger.is_true(self, obstacle: Obstacle, outing: Outing) -> Bool {
       :allowance(short) => part.allowances.has(short.allowance)
         and short.used
           == rules.window_use(@machine.booked + @granted, part, short.allowance, short.window_end)
+      :any_window(allowance) => part.allowances.has(allowance)
     }
   }
 }
@@ -45,7 +46,9 @@ pub spec fn Ledger.is_true(self, obstacle: Obstacle, outing: Outing) -> Bool {
 // Why an outing can't be granted.
 pub data Obstacle { part: Name, cause: Cause }
 
-pub type Cause = rest(Clash) | allowance(Shortfall)
+// `any_window` has no date. It stops every outing whose own wear is beyond the allowance in some
+// window, whenever it begins.
+pub type Cause = rest(Clash) | allowance(Shortfall) | any_window(Allowance)
 
 // The part is out on the `other` dates, and needs `rest_days` clear on each side of them.
 pub data Clash { other: Span, rest_days: RestDays }
@@ -63,6 +66,7 @@ pub spec fn Obstacle.rules_out(self, outing: Outing) -> Bool {
       added = rules.wear_between(outing, short.allowance.measure, from, short.window_end)
       added > 0 and short.used + added > short.allowance.limit
     }
+    :any_window(allowance) => rules.is_beyond(outing, allowance)
   }
 }
 
@@ -77,15 +81,41 @@ pub fn Obstacle.blocks(self, outing: Outing) -> Bool {
       added = outing.wear(short.allowance.measure, short.window_start(), short.window_end)
       added > 0 and short.used > short.allowance.limit - added
     }
+    :any_window(allowance) => is_beyond(outing, allowance)
   }
 }
 
-// The first day of the other outing, or the last of the window.
-pub fn Obstacle.date(self) -> DayNumber {
+// No window holds more of an outing's wear than the one that begins with it.
+fn is_beyond(outing: Outing, allowance: Allowance) -> Bool {
+  claim result == rules.is_beyond(outing, allowance)
+
+  first = outing.dates.first
+  outing.wear(allowance.measure, first, first + allowance.window_days - 1) > allowance.limit
+}
+
+// The first day of the other outing, or the last of the window if it names one.
+pub fn Obstacle.date(self) -> DayNumber? {
   match @cause {
     :rest(clash) => clash.other.first
     :allowance(short) => short.window_end
+    :any_window(_) => none
   }
+}
+
+// The allowance that it names, unless it says that other outings use some.
+internal fn Obstacle.unused_allowance(self) -> Allowance? {
+  match @cause {
+    :rest(_) => none
+    :allowance(short) => if short.used == 0 { short.allowance } else { none }
+    :any_window(allowance) => allowance
+  }
+}
+
+// Whether both name the same unused allowance of one part, so that only their dates can differ.
+internal fn Obstacle.echoes(self, other: Obstacle) -> Bool {
+  @unused_allowance() is some(allowance)
+    and other.unused_allowance() == allowance
+    and other.part == @part
 }
 
 fn Shortfall.window_start(self) -> Int { @window_end - @allowance.window_days + 1 }

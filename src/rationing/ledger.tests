@@ -106,3 +106,17 @@ test "a part's first allowance that's short is named, with its earliest window" 
   expect ledger.obstacle(cranked(1, 30, 6))?.cause
     == :allowance(Shortfall { allowance: weekly, window_end: 4, used: 0 })
 }
+
+test "a limit with no date stops just the outings that an unused part couldn't bear" {
+  gear = limited("gear", each(Measure.all), each(0..8), each(1, 2, 3, 3_652_425))
+  first = each(-719_528, 0, last_day_of_calendar - 3)
+  outing = Outing {
+    ..cranked(first, first + each(0..4), 2),
+    lux_hours_per_day: 1,
+    handling_minutes_per_day: 3,
+    km_each_way: 3,
+  }
+
+  expect Obstacle { part: "gear", cause: :any_window(gear.allowances[0]) }.blocks(outing)
+    == (Ledger(original("mill", [gear])).obstacle(outing) is not none)
+}

@@ -97,10 +97,15 @@ fn choices(request: Request) -> List<Outing> {
 }
 
 fn stops(limit: Limit, machine: Machine, outing: Outing) -> Bool {
-  machine.parts.any(
-    part => part.name == limit.obstacle.part
-      and causes(machine, part, outing).has(limit.obstacle.cause)
-  )
+  part = machine.parts.first_where(each => each.name == limit.obstacle.part) else return false
+  :any_window(allowance) =
+    limit.obstacle.cause else return causes(machine, part, outing).has(limit.obstacle.cause)
+  if not part.allowances.has(allowance) { return false }
+  for end in 0..horizon {
+    if used_in_window([outing], part, allowance, end) > allowance.limit { return true }
+  }
+
+  false
 }
 
 fn stop_all(limits: [Limit], machine: Machine, outings: [Outing]) -> Bool {
@@ -128,7 +133,37 @@ fn limits_for(machine: Machine, denied: [Outing]) -> List<Limit> {
 
 fn has_leeway(request: Request) -> Bool { request.may_start?.first != request.may_start?.last }
 
-// The limits of a request that can move, by the four steps in NOTES.md. `better` has the best
+fn drop_spares(limits: [Limit], machine: Machine, denied: [Outing]) -> List<Limit> {
+  var kept = copy limits
+  for limit in limits {
+    others = kept.filter(each => each != limit)
+    if stop_all(others, machine, denied) { kept = others }
+  }
+
+  kept
+}
+
+// What the limit would be with no date, if it ends "and other outings use 0".
+fn undated(limit: Limit) -> Limit? {
+  :allowance(short) = limit.obstacle.cause else return none
+  if short.used != 0 { return none }
+  Limit { ..limit, obstacle: Obstacle { ..limit.obstacle, cause: :any_window(short.allowance) } }
+}
+
+fn say_once(limits: [Limit]) -> List<Limit> {
+  var said = List<Limit>()
+  for limit in limits {
+    if undated(limit) is some(general) and limits.count(each => undated(each) == general) >= 2 {
+      said.push_unique(general)
+    } else {
+      said.push(limit)
+    }
+  }
+
+  said
+}
+
+// The limits of a request that can move, by the six steps in NOTES.md. `better` has the best
 // first.
 fn limits_with_leeway(machine: Machine, better: [Outing]) -> List<Limit> {
   denied = better
@@ -143,14 +178,10 @@ fn limits_with_leeway(machine: Machine, better: [Outing]) -> List<Limit> {
   found.sort_by(limit => match limit.obstacle.cause {
     :rest(clash) => clash.other.first
     :allowance(short) => short.window_end
+    :any_window(_) => panic("a first limit has a date")
   })
 
-  for limit in copy found {
-    others = found.filter(each => each != limit)
-    if stop_all(others, machine, denied) { found = others }
-  }
-
-  found
+  drop_spares(say_once(drop_spares(found, machine, denied)), machine, denied)
 }
 
 // What the machine can offer. If the request can't move, the limits are what stops more days and
@@ -411,6 +442,15 @@ test "the museums that are drawn lead to every verdict, often" {
   for seed in 0..900 { decisions.append(compare_with_model(u64(seed))) }
   for verdict in Verdict.all {
     expect decisions.count(each => each.verdict() == verdict) >= 100
+  }
+
+  for measure in Measure.all {
+    expect decisions
+        .flat_map(each => each.limits)
+        .count(
+          limit => limit.obstacle.cause is :any_window(allowance) and allowance.measure == measure
+        )
+      >= 20
   }
 
   // The order of limits is only tested by decisions that have two different ones.

@@ -100,8 +100,12 @@ fn limits_on_all_days(ledger: Ledger, request: Request, best: Outing?) -> List<O
     if not rule_out(ledger, gain, edit found) { panic("nothing better than the best fit fits") }
   }
 
-  found.sort_by(finding => finding.obstacle.date())
-  needed = without_spares(found, better)
+  found.sort_by(finding => finding.obstacle.date() else panic("the ledger names a date"))
+  dated = without_spares(found, better)
+
+  // A limit with no date rules out more than those that it stands for, so others may be to spare.
+  merged = without_echoes(dated)
+  needed = if merged.size < dated.size { without_spares(merged, better) } else { dated }
   proof needed_are_not_spare(needed, better, best, request)
   needed.map(finding => finding.obstacle)
 }
@@ -238,12 +242,37 @@ fn shortest_unexplained(findings: [Finding], gain: Gain) -> Outing? {
     }
 
     // The longest gets past it, so it's a window of travel, which the way back has to come after.
-    :allowance(short) = finding.obstacle.cause else panic("a longer outing clashes too")
-    proof rules_out_all_between(finding.obstacle, gain, outing.dates.last, short.window_end)
-    outing = gain.ending_on(short.window_end + 1)
+    window_end = match finding.obstacle.cause {
+      :rest(_) => panic("a longer outing clashes too")
+      :allowance(short) => short.window_end
+      :any_window(allowance) => outing.dates.first + allowance.window_days - 1
+    }
+
+    proof rules_out_all_between(finding.obstacle, gain, outing.dates.last, window_end)
+    outing = gain.ending_on(window_end + 1)
   }
 
   outing
+}
+
+// Where several findings differ only in their dates, the first loses its date and stands for all.
+fn without_echoes(findings: [Finding]) -> List<Finding> {
+  var kept = List<Finding>()
+  for at, finding in findings {
+    obstacle = finding.obstacle
+    if obstacle.unused_allowance() is some(allowance) {
+      if kept.any(each => obstacle.echoes(each.obstacle)) { continue }
+      if findings[at + 1..].any(each => obstacle.echoes(each.obstacle)) {
+        undated = Obstacle { part: obstacle.part, cause: :any_window(allowance) }
+        kept.push(Finding { obstacle: undated, outing: finding.outing })
+        continue
+      }
+    }
+
+    kept.push(finding)
+  }
+
+  kept
 }
 
 // Something in the gains is ruled out by this finding alone.

@@ -77,6 +77,13 @@ pub spec fn overdraws(
   added > 0 and window_use(others, part, allowance, end) + added > allowance.limit
 }
 
+// The outing's own wear is beyond the allowance in some window.
+pub spec fn is_beyond(outing: Outing, allowance: Allowance) -> Bool {
+  any end: DayNumber {
+    wear_between(outing, allowance.measure, end - allowance.window_days + 1, end) > allowance.limit
+  }
+}
+
 // If both outings take the part, one of them ends at least its rest days before the other begins.
 pub spec fn leaves_rest(a: Outing, b: Outing, part: Part) -> Bool {
   not involves(a, part)
