@@ -149,6 +149,21 @@ loans = [{"id": f"r{i}", **loan} for i in range(3000)]
 decisions = run("bookings with the newest first, 3,000 loans", [diary], loans, timeout=30)
 assert all(each["verdict"] == "refused" for each in decisions)
 
+# One limit with no date leaves a year of bookings to spare. This takes a few seconds, but ten times as
+# long if every first day is gone through again for each booking that's dropped.
+lever = {"name": "lever", "allowances": [{"measure": "turns", "limit": 60, "window_days": 1}]}
+busy = {**diary, "parts": [lever], "booked": [{"dates": span(day, 1)} for day in range(2, 366)]}
+school = {
+    **loan,
+    "outing": {"dates": span(0, 1), "turns_per_day": 80},
+    "min_turns_per_day": 75,
+    "may_start": span(0, 366),
+}
+schools = [{"id": f"r{i}", **school} for i in range(3000)]
+decisions = run("364 bookings to spare, 3,000 requests", [busy], schools, timeout=30)
+for decision in decisions:
+    assert [limit["reason"] for limit in decision["limits"]] == ["allows 60 turns on any day"]
+
 # The longest outing, the longest window and the largest numbers that can be written.
 MOST = 2**63 - 1
 gear = {

@@ -153,6 +153,21 @@ spec fn covers(findings: [Finding], gain: Gain) -> Bool {
   }
 }
 
+spec fn explains_from(from: Int, findings: [Finding], outing: Outing) -> Bool {
+  any at, each in findings { at >= from and each.obstacle.rules_out(outing) }
+}
+
+spec fn covers_from(from: Int, findings: [Finding], gain: Gain) -> Bool {
+  every other: Outing {
+    if gain.has(other) { explains_from(from, findings, other) }
+  }
+}
+
+spec fn are_covered_from(positions: [Int], findings: [Finding], better: [Gain]) -> Bool {
+  positions.size == better.size
+    and every i, gain in better { covers_from(positions[i], findings, gain) }
+}
+
 spec fn is_among(outing: Outing, better: [Gain]) -> Bool {
   any gain in better { gain.has_with_fewest_turns(outing) }
 }
@@ -202,43 +217,54 @@ fn rule_out(ledger: Ledger, gain: Gain, edit known: List<Finding>) -> Bool {
     any other: Outing { gain.has_with_fewest_turns(other) and ledger.fits(other) }
   }
 
-  var next = shortest_unexplained(known, gain)
-  while next is some(outing) {
-    invariant is_shortest_unexplained(next, known, gain)
+  var next = coverage(known, gain)
+  while next is :gap(outing) {
+    invariant is_coverage(next, known, gain)
 
-    decreases if next is some(left) { gain.last_end + 1 - left.dates.last } else { 0 }
+    decreases if next is :gap(left) { gain.last_end + 1 - left.dates.last } else { 0 }
 
     obstacle = ledger.obstacle(outing) else return false
     known.push(Finding { obstacle, outing })
-    next = shortest_unexplained(known, gain)
+    next = coverage(known, gain)
   }
 
   true
 }
 
-spec fn is_shortest_unexplained(next: Outing?, findings: [Finding], gain: Gain) -> Bool {
-  outing = next else return covers(findings, gain)
-  gain.has_with_fewest_turns(outing) and not explains(findings, outing) and every other: Outing {
-    if gain.has(other) and other.dates.last < outing.dates.last { explains(findings, other) }
+// Either the findings from some position on rule out all of a gain, or there's a shortest outing of
+// it that none rules out.
+type Coverage = all_from(Size) | gap(Outing)
+
+spec fn is_coverage(answer: Coverage, findings: [Finding], gain: Gain) -> Bool {
+  match answer {
+    :all_from(from) => covers_from(from, findings, gain)
+    :gap(outing) => gain.has_with_fewest_turns(outing)
+      and not explains(findings, outing)
+      and every other: Outing {
+        if gain.has(other) and other.dates.last < outing.dates.last { explains(findings, other) }
+      }
   }
 }
 
-// Returns the gain's shortest outing that none of the findings rules out.
-fn shortest_unexplained(findings: [Finding], gain: Gain) -> Outing? {
-  claim is_shortest_unexplained(result, findings, gain)
+fn coverage(findings: [Finding], gain: Gain) -> Coverage {
+  claim is_coverage(result, findings, gain)
 
-  var outing = gain.shortest
-  while findings.last_where(each => each.obstacle.blocks(outing)) is some(finding) {
+  var outing = gain.shortest, from = findings.size
+  while findings.find_last_where(each => each.obstacle.blocks(outing)) is some(at) {
     invariant gain.has_with_fewest_turns(outing)
     invariant every other: Outing {
-      if gain.has(other) and other.dates.last < outing.dates.last { explains(findings, other) }
+      if gain.has(other) and other.dates.last < outing.dates.last {
+        explains_from(from, findings, other)
+      }
     }
 
     decreases gain.last_end - outing.dates.last
 
+    finding = findings[at]
+    from = min(from, at)
     if finding.obstacle.blocks(gain.ending_on(gain.last_end)) {
       proof rules_out_all_between(finding.obstacle, gain, outing.dates.last, gain.last_end)
-      return none
+      return :all_from(from)
     }
 
     // The longest gets past it, so it's a window of travel, which the way back has to come after.
@@ -252,7 +278,7 @@ fn shortest_unexplained(findings: [Finding], gain: Gain) -> Outing? {
     outing = gain.ending_on(window_end + 1)
   }
 
-  outing
+  :gap(outing)
 }
 
 // Where several findings differ only in their dates, the first loses its date and stands for all.
@@ -275,11 +301,11 @@ fn without_echoes(findings: [Finding]) -> List<Finding> {
   kept
 }
 
-// Something in the gains is ruled out by this finding alone.
-spec fn is_needed(at: Int, findings: [Finding], better: [Gain]) -> Bool {
+// Of the findings from `from` on, only the one at `at` rules out something in the gains.
+spec fn is_needed(at: Int, from: Int, findings: [Finding], better: [Gain]) -> Bool {
   any outing: Outing {
     is_among(outing, better)
-      and every i, each in findings { each.obstacle.rules_out(outing) == (i == at) }
+      and every i, each in findings { i < from or each.obstacle.rules_out(outing) == (i == at) }
   }
 }
 
@@ -289,48 +315,65 @@ fn without_spares(take findings: List<Finding>, better: [Gain]) -> List<Finding>
   proved require every gain in better { covers(findings, gain) }
   claim every each in result { (old findings).has(each) }
   claim every gain in better { covers(result, gain) }
-  claim every i in 0..result.size { is_needed(i, result, better) }
+  claim every i in 0..result.size { is_needed(i, 0, result, better) }
 
-  var at = 0
-  while at < findings.size {
+  // This is a queue: `findings[at..]` remain, and each that's needed goes to the back.
+  count = findings.size
+  var covered_from = List.filled(better.size, 0)
+  for at in 0..count {
+    invariant count <= findings.size <= count + at
     invariant every each in findings { (old findings).has(each) }
-    invariant every i in 0..at { is_needed(i, findings, better) }
-    decreases findings.size - at
+    invariant every gain in better { covers_from(at, findings, gain) }
+    invariant are_covered_from(covered_from, findings, better)
+    invariant every i in count..findings.size { is_needed(i, at, findings, better) }
 
-    spec before = findings
-    finding = findings.remove(at)
-    if not is_spare(finding, findings, better) {
-      proof gap_shows_need(at, before, better)
-      findings.insert(at, finding)
-      prove findings == before
-      at += 1
+    if not is_spare(at, findings, better, edit covered_from) {
+      proof gap_shows_need(at, findings, better)
+      findings.push(findings[at])
     }
   }
 
-  findings
+  findings.split_off(count)
 }
 
-fn is_spare(finding: Finding, others: [Finding], better: [Gain]) -> Bool {
-  proved require is_among(finding.outing, better)
+// Whether the findings after this one rule out all of the gains. Each gain is known to be ruled out
+// from its position in `covered_from` on, which saves going through them all for every finding.
+fn is_spare(at: Size, findings: [Finding], better: [Gain], edit covered_from: [Int]) -> Bool {
+  proved require at < findings.size, is_among(findings[at].outing, better)
+  proved require are_covered_from(covered_from, findings, better)
+  claim are_covered_from(covered_from, findings, better)
   claim if result {
-    every gain in better { covers(others, gain) }
+    every gain in better { covers_from(at + 1, findings, gain) }
   } else {
-    any outing: Outing { is_among(outing, better) and not explains(others, outing) }
+    any outing: Outing {
+      is_among(outing, better) and not explains_from(at + 1, findings, outing)
+    }
   }
 
   // Most are still needed for the outing that they were found for, which is quick to see.
-  others.any(other => other.obstacle.blocks(finding.outing))
-    and better.all(gain => shortest_unexplained(others, gain) is none)
+  others = findings[at + 1..]
+  if not others.any(other => other.obstacle.blocks(findings[at].outing)) { return false }
+
+  for i, gain in better {
+    invariant are_covered_from(covered_from, findings, better)
+    invariant every done in 0..i { covered_from[done] > at }
+
+    if covered_from[i] > at { continue }
+    :all_from(from) = coverage(others, gain) else return false
+    covered_from[i] = at + 1 + from
+  }
+
+  true
 }
 
 // What the rest leave unexplained is ruled out by the one that was taken away.
 proof fn gap_shows_need(at: Int, findings: [Finding], better: [Gain]) {
-  require 0 <= at < findings.size, every gain in better { covers(findings, gain) }
+  require 0 <= at < findings.size, every gain in better { covers_from(at, findings, gain) }
   require any outing: Outing {
-    is_among(outing, better) and not explains(findings.without(at), outing)
+    is_among(outing, better) and not explains_from(at + 1, findings, outing)
   }
 
-  claim is_needed(at, findings, better)
+  claim is_needed(at, at, findings, better)
 }
 
 proof fn needed_are_not_spare(
@@ -340,6 +383,6 @@ proof fn needed_are_not_spare(
   request: Request,
 ) {
   require every gain in better { gain.improves_on(best, request) }
-  require every at in 0..findings.size { is_needed(at, findings, better) }
+  require every at in 0..findings.size { is_needed(at, 0, findings, better) }
   claim has_none_to_spare(findings.map(finding => finding.obstacle), best, request)
 }
