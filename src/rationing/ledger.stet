@@ -70,6 +70,33 @@ pub spec fn Obstacle.rules_out(self, outing: Outing) -> Bool {
   }
 }
 
+// A limit that's true never rules out an outing that the machine could bear, even if it has no
+// date.
+pub proof fn true_obstacle_stops(ledger: Ledger, obstacle: Obstacle, outing: Outing) {
+  claim if ledger.is_true(obstacle, outing) and obstacle.rules_out(outing) {
+    not ledger.fits(outing)
+  }
+
+  prove every part in ledger.machine.parts {
+    every allowance in part.allowances {
+      every end: DayNumber {
+        rules.window_use(ledger.machine.booked + ledger.granted, part, allowance, end) >= 0
+      }
+    }
+  }
+}
+
+// Both are for one allowance of one part, and neither says that other outings use any of it.
+internal spec fn Obstacle.is_echo_of(self, other: Obstacle) -> Bool {
+  @part == other.part and match (@cause, other.cause) {
+    (:allowance(a), :allowance(b)) => a.allowance == b.allowance and a.used == 0 and b.used == 0
+    (:allowance(short), :any_window(allowance)) | (:any_window(allowance), :allowance(short)) =>
+      short.allowance == allowance and short.used == 0
+    (:any_window(a), :any_window(b)) => a == b
+    else => false
+  }
+}
+
 // Whether this obstacle, found for one outing, is also in the way of another that takes the same
 // parts.
 pub fn Obstacle.blocks(self, outing: Outing) -> Bool {
@@ -113,6 +140,8 @@ internal fn Obstacle.unused_allowance(self) -> Allowance? {
 
 // Whether both name the same unused allowance of one part, so that only their dates can differ.
 internal fn Obstacle.echoes(self, other: Obstacle) -> Bool {
+  claim result == @is_echo_of(other)
+
   @unused_allowance() is some(allowance)
     and other.unused_allowance() == allowance
     and other.part == @part
@@ -127,6 +156,7 @@ pub fn Ledger.new(take machine: Machine) -> Ledger { Ledger { machine } }
 pub fn Ledger.obstacle(self, outing: Outing) -> Obstacle? {
   claim (result is none) == @fits(outing)
   claim if result is some(found) { @is_true(found, outing) and found.rules_out(outing) }
+  claim if result is some(found) { found.date() is not none }
 
   others = @outings_near(outing.dates)
   for part in @machine.parts {

@@ -2,7 +2,7 @@
 // there's nothing better.
 import time { DayNumber }
 import ./gain { Gain, gains, rules_out_all_between }
-import ./ledger { Ledger, Obstacle }
+import ./ledger { Ledger, Obstacle, true_obstacle_stops }
 import ./outing { Outing }
 import ./request { Request }
 import ./rules
@@ -61,6 +61,7 @@ pub fn limits(ledger: Ledger, request: Request, best: Outing?) -> List<Obstacle>
 
   claim shortening.has_no_repeats(result)
   claim if request.can_move() { has_none_to_spare(result, best, request) }
+  claim if request.can_move() { has_no_echoes(result) }
 
   if request.can_move() {
     limits_on_all_days(ledger, request, best)
@@ -79,11 +80,19 @@ pub spec fn has_none_to_spare(obstacles: [Obstacle], best: Outing?, request: Req
   }
 }
 
+// No two are for one allowance of one part, unless one of them says that other outings use some.
+pub spec fn has_no_echoes(obstacles: [Obstacle]) -> Bool {
+  every a in obstacles {
+    every b in obstacles { a == b or not a.is_echo_of(b) }
+  }
+}
+
 // NOTES.md says how this chooses, where several sets would do.
 fn limits_on_all_days(ledger: Ledger, request: Request, best: Outing?) -> List<Obstacle> {
   proved require shortening.is_best_fit(best, ledger, request)
   claim every obstacle in result { ledger.is_true(obstacle, request.outing) }
   claim has_none_to_spare(result, best, request)
+  claim has_no_echoes(result)
   claim every other: Outing {
     if rules.would_rather(other, best, request) {
       any obstacle in result { obstacle.rules_out(other) }
@@ -94,7 +103,10 @@ fn limits_on_all_days(ledger: Ledger, request: Request, best: Outing?) -> List<O
   var found = List<Finding>()
   for at, gain in better {
     invariant are_true(found, ledger, request.outing)
-    invariant every each in found { is_among(each.outing, better) }
+    invariant every each in found {
+      is_among(each.outing, better) and each.obstacle.date() is not none
+    }
+
     invariant every done in better[..at] { covers(found, done) }
 
     if not rule_out(ledger, gain, edit found) { panic("nothing better than the best fit fits") }
@@ -105,7 +117,7 @@ fn limits_on_all_days(ledger: Ledger, request: Request, best: Outing?) -> List<O
 
   // A limit with no date rules out more than those that it stands for, so others may be to spare.
   merged = without_echoes(dated)
-  needed = if merged.size < dated.size { without_spares(merged, better) } else { dated }
+  needed = if merged == dated { dated } else { without_spares(merged, better) }
   proof needed_are_not_spare(needed, better, best, request)
   needed.map(finding => finding.obstacle)
 }
@@ -197,6 +209,13 @@ fn can_improve(
     }
 
     if not rule_out(ledger, gain, edit known) { return true }
+    prove every each in known {
+      every other: Outing {
+        if gain.has(other) and each.obstacle.rules_out(other) { not ledger.fits(other) }
+      }
+    } by {
+      true_obstacle_stops(ledger, each.obstacle, other)
+    }
   }
 
   false
@@ -208,7 +227,9 @@ fn rule_out(ledger: Ledger, gain: Gain, edit known: List<Finding>) -> Bool {
   claim every each in old known { known.has(each) }
   claim every each in known {
     (old known).has(each)
-      or (ledger.is_true(each.obstacle, gain.shortest) and gain.has_with_fewest_turns(each.outing))
+      or (ledger.is_true(each.obstacle, gain.shortest)
+        and each.obstacle.date() is not none
+        and gain.has_with_fewest_turns(each.outing))
   }
 
   claim if result {
@@ -281,10 +302,53 @@ fn coverage(findings: [Finding], gain: Gain) -> Coverage {
   :gap(outing)
 }
 
+// It's the other obstacle, or that without its date.
+spec fn stands_for(obstacle: Obstacle, other: Obstacle) -> Bool {
+  obstacle == other or (obstacle.cause is :any_window(_) and obstacle.is_echo_of(other))
+}
+
 // Where several findings differ only in their dates, the first loses its date and stands for all.
 fn without_echoes(findings: [Finding]) -> List<Finding> {
+  claim every each in result {
+    any source in findings {
+      each.outing == source.outing and stands_for(each.obstacle, source.obstacle)
+    }
+  }
+
+  claim every source in findings {
+    any each in result { stands_for(each.obstacle, source.obstacle) }
+  }
+
+  claim every a in result {
+    every b in result {
+      a.obstacle == b.obstacle or not a.obstacle.is_echo_of(b.obstacle)
+    }
+  }
+
   var kept = List<Finding>()
   for at, finding in findings {
+    invariant every each in kept {
+      any source in findings {
+        each.outing == source.outing and stands_for(each.obstacle, source.obstacle)
+      }
+    }
+
+    invariant every source in findings[..at] {
+      any each in kept { stands_for(each.obstacle, source.obstacle) }
+    }
+
+    invariant every a in kept {
+      every b in kept {
+        a.obstacle == b.obstacle or not a.obstacle.is_echo_of(b.obstacle)
+      }
+    }
+
+    invariant every each in kept {
+      every later in findings[at..] {
+        if each.obstacle.is_echo_of(later.obstacle) { stands_for(each.obstacle, later.obstacle) }
+      }
+    }
+
     obstacle = finding.obstacle
     if obstacle.unused_allowance() is some(allowance) {
       if kept.any(each => obstacle.echoes(each.obstacle)) { continue }
@@ -333,6 +397,10 @@ fn without_spares(take findings: List<Finding>, better: [Gain]) -> List<Finding>
     }
   }
 
+  prove every i in 0..findings.size - count { is_needed(i, 0, findings[count..], better) } by {
+    need_is_kept(i, count, findings, better)
+  }
+
   findings.split_off(count)
 }
 
@@ -374,6 +442,11 @@ proof fn gap_shows_need(at: Int, findings: [Finding], better: [Gain]) {
   }
 
   claim is_needed(at, at, findings, better)
+}
+
+proof fn need_is_kept(at: Int, from: Int, findings: [Finding], better: [Gain]) {
+  require 0 <= from <= findings.size, is_needed(from + at, from, findings, better)
+  claim is_needed(at, 0, findings[from..], better)
 }
 
 proof fn needed_are_not_spare(
