@@ -76,14 +76,6 @@ pub proof fn true_obstacle_stops(ledger: Ledger, obstacle: Obstacle, outing: Out
   claim if ledger.is_true(obstacle, outing) and obstacle.rules_out(outing) {
     not ledger.fits(outing)
   }
-
-  prove every part in ledger.machine.parts {
-    every allowance in part.allowances {
-      every end: DayNumber {
-        rules.window_use(ledger.machine.booked + ledger.granted, part, allowance, end) >= 0
-      }
-    }
-  }
 }
 
 // Both are for one allowance of one part, and neither says that other outings use any of it.

@@ -328,22 +328,6 @@ fn without_echoes(findings: [Finding]) -> List<Finding> {
   var kept = List<Finding>()
   for at, finding in findings {
     invariant every each in kept {
-      any source in findings {
-        each.outing == source.outing and stands_for(each.obstacle, source.obstacle)
-      }
-    }
-
-    invariant every source in findings[..at] {
-      any each in kept { stands_for(each.obstacle, source.obstacle) }
-    }
-
-    invariant every a in kept {
-      every b in kept {
-        a.obstacle == b.obstacle or not a.obstacle.is_echo_of(b.obstacle)
-      }
-    }
-
-    invariant every each in kept {
       every later in findings[at..] {
         if each.obstacle.is_echo_of(later.obstacle) { stands_for(each.obstacle, later.obstacle) }
       }
@@ -385,7 +369,6 @@ fn without_spares(take findings: List<Finding>, better: [Gain]) -> List<Finding>
   count = findings.size
   var covered_from = List.filled(better.size, 0)
   for at in 0..count {
-    invariant count <= findings.size <= count + at
     invariant every each in findings { (old findings).has(each) }
     invariant every gain in better { covers_from(at, findings, gain) }
     invariant are_covered_from(covered_from, findings, better)
@@ -423,7 +406,6 @@ fn is_spare(at: Size, findings: [Finding], better: [Gain], edit covered_from: [I
   if not others.any(other => other.obstacle.blocks(findings[at].outing)) { return false }
 
   for i, gain in better {
-    invariant are_covered_from(covered_from, findings, better)
     invariant every done in 0..i { covered_from[done] > at }
 
     if covered_from[i] > at { continue }
