@@ -22,6 +22,18 @@ machine is still resting on the first, it's moved:
       given: Thomas 1850, 2027-03-02/2027-09-01 (184 days)
       limit: lever of Thomas 1850 is out on 2027-02-15, and rests 14 days between outings
 
+If a request that can move would get two or more limits for one allowance that each end "and other
+outings use 0", it gets one instead, with no date:
+
+    school (demonstration, rank 1): shortened
+      asked: Thomas 1850, 2027-06-10 (1 day), 80 turns a day, may start 2027-06-01/2027-06-30
+      given: Thomas 1850, 2027-06-10 (1 day), 60 turns a day
+      limit: lever of Thomas 1850 allows 60 turns on any day
+
+For a longer window it reads "allows 300 handling minutes in any 7 days". It rules out every outing
+whose own wear is beyond that allowance in some window, whenever it begins. A limit that's then to
+spare, such as a booking on 20 June, is left out.
+
 `-` in place of the file reads standard input, and `--json` prints the answers as JSON. The exit
 code is 0 if every request was decided, even by a refusal, 1 for a mistake in the input, 2 for a
 wrong command line or a file that can't be read, and 3 if output was lost. A closed pipe ends it
@@ -80,6 +92,9 @@ Make a `Collection` of `Machine`s, and call `allocate` with a list of `Request`s
 for each. The collection remembers its grants from one call to the next, so ranks only compete
 within a call. Building a `Request` whose `may_start` or minimums break the rules above panics, and
 reading one from JSON fails.
+
+A limit's `obstacle.cause` is `:rest(clash)`, `:allowance(shortfall)` for one window, or
+`:any_window(allowance)` for a limit with no date, whose `obstacle.date()` is none.
 [examples/demo.stet](examples/demo.stet) is a whole program:
 
     stet build examples/demo.stet -o tmp/demo && tmp/demo
@@ -106,8 +121,10 @@ defined in [rules.stet](src/rationing/rules.stet) and [fairness.stet](src/ration
   out something that the requester could use and would rather have from that machine.
   Together, a machine's limits rule out all such outings, from every allowed first day.
 - The limits that are worked out for one machine have no repeat and, if the request can move, none
-  to spare ([moving.stet](src/rationing/moving.stet)). That a decision gives each machine's list
-  just once is only tested.
+  to spare, and no two for one allowance of a part that each say that other outings use 0 or have no
+  date ([moving.stet](src/rationing/moving.stet)). That a decision gives each machine's list just
+  once is only tested.
+- A limit with no date names one of that part's allowances, with its true figures.
 - Adding a request to a call, or removing one, changes no grant or refusal that's decided before it
   in that call ([priority.stet](src/rationing/priority.stet)).
 - Every booking that's accepted, and every grant, is charged to at least one part.
@@ -123,6 +140,7 @@ These are only tested:
 - Which limits are named when several would do, their order, and that a request leaves the limits of
   the decisions above it as they were. Whole decisions, limits and all, are compared with a
   day-by-day model on random museums, in one call and over several.
+- When a limit loses its date: that one alone keeps it, as do all those of a request that can't move.
 - For a request that can't move, that no limit is to spare among those for days, for turns or for a
   refusal.
 - Which mistake is reported, such as which booking or which repeated substitute it names.
