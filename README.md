@@ -100,49 +100,67 @@ A limit's `obstacle.cause` is `:rest(clash)`, `:allowance(shortfall)` for one wi
     stet build examples/demo.stet -o tmp/demo && tmp/demo
 
 ## What's proved and what's tested
-These are proved of `Collection.new` and `allocate`, for every input. The claims' main terms are
-defined in [rules.stet](src/rationing/rules.stet) and [fairness.stet](src/rationing/fairness.stet).
-- No grant or proposal takes a part beyond an allowance in any rolling window, counting all that's
-  booked and all other grants. The tallies are exact.
+These are proved of the library's `Collection.new` and `allocate`, for every input. The command's
+reading and printing are only tested. The claims' main terms are defined in
+[rules.stet](src/rationing/rules.stet) and [fairness.stet](src/rationing/fairness.stet). A grant here
+is any outing that's given, even if it's moved, shortened or on a substitute.
+
+**Wear and rest**
+- No grant takes a part beyond an allowance in any rolling window, counting all that's booked and all
+  other grants. The tallies are exact.
 - Every grant leaves each part that it takes its rest days, before and after every other outing.
+- Every grant, and every booking that's accepted, is charged to at least one part.
+
+Bookings aren't held to the first two rules. Those that overlap, or are beyond an allowance, are
+accepted with no warning.
+
+**Who gets what**
+- Within one call, requests are decided in order of rank, each once, and ties in the order given. A
+  request that's sent again in a later call counts as a new one, even with the same id.
+- Adding a request to a call, or removing one, changes no grant or refusal that's decided before it
+  in that call ([priority.stet](src/rationing/priority.stet)).
+- A request gets the machine that the five steps above call for, counting just what's booked and
+  what was granted before its turn. It gets that machine's best, from any allowed first day.
 - A request that requires an original is never given a replica, and one that requires
   `this_machine` is never given another.
 - Nobody is given more days or turns than they asked for, or less than the least that they could use.
 - An outing begins on a day that its request allows. Its first day changes only for a gain: no nearer
   allowed day on that machine would give as much.
-- Requests are decided in order of rank, each once, and ties in the order given.
-- A request gets the machine that the five steps above call for, counting just what's booked and
-  what was granted before its turn. It gets that machine's best, from any allowed first day.
-- A request is refused exactly when nothing of use fits from any allowed first day, either on its
-  machine or on any of that machine's substitutes that it accepts and that has something that it takes.
-- A decision names a limit for each machine that fell short, and for no other. Those are the machine
-  that was asked for, unless it's granted, a substitute that's moved or shortened, and after a refusal
-  every substitute that would have done. Each limit names a real part with true figures, and rules
-  out something that the requester could use and would rather have from that machine.
-  Together, a machine's limits rule out all such outings, from every allowed first day.
-- The limits that are worked out for one machine have no repeat and, if the request can move, none
-  to spare, and no two for one allowance of a part that each say that other outings use 0 or have no
-  date ([moving.stet](src/rationing/moving.stet)). That a decision gives each machine's list just
-  once is only tested.
-- A limit with no date names one of that part's allowances, with its true figures.
-- Adding a request to a call, or removing one, changes no grant or refusal that's decided before it
-  in that call ([priority.stet](src/rationing/priority.stet)).
-- Every booking that's accepted, and every grant, is charged to at least one part.
-- An outing that a new collection gives can be added to the `booked` list of the machine that was
-  given, and the machines are still accepted ([rebooking.stet](src/rationing/rebooking.stet)).
-- No machine in a collection lists a substitute twice.
-- A call fails exactly when its machines or requests have a mistake, and then it changes nothing.
+- A request is refused exactly when nothing of use fits from any allowed first day, on its machine or
+  on a suitable substitute. A substitute is suitable if `requires` allows it and, for an outing of
+  only papers, it has some.
+
+**The limits that are named**
+- A decision names a limit for each machine that fell short, and for no other. The machine that was
+  asked for falls short unless it's given just as asked. A substitute does if it's given but moved or
+  shortened, or if it's suitable and the request is refused.
+- Each limit names a real part, with true figures. One with no date names one of that part's
+  allowances.
+- A machine's limits together rule out every outing that the requester could use and would rather
+  have from it, and each rules out at least one. A part that isn't named may be in the way too, and
+  may allow less than the one that is.
+- The list of limits that's worked out for one machine has no repeat. If the request can move, none
+  of them is to spare, and each allowance has at most one that says "other outings use 0" or has no
+  date ([moving.stet](src/rationing/moving.stet)). That a decision gives just that list, once, is
+  only tested.
+
+**Mistakes and crashes**
+- A call fails exactly when its machines or requests have a mistake, such as a substitute that's
+  listed twice, and then it changes nothing. [NOTES.md](NOTES.md) lists the mistakes.
+- Any one grant from a collection's first call can be added to the `booked` list of the machine that
+  was given, and the machines are still accepted ([rebooking.stet](src/rationing/rebooking.stet)).
 - `allocate` always ends, and neither call panics, except that the tallying is checked at run time
   for overflow and for the depth of its stack. An overflow would take trillions of outings. The
   proofs say nothing of time or memory.
 
-These are only tested:
+**Only tested**
 - Which limits are named when several would do, their order, and that a request leaves the limits of
   the decisions above it as they were. Whole decisions, limits and all, are compared with a
   day-by-day model on random museums, in one call and over several.
-- When a limit loses its date: that one alone keeps it, as do all those of a request that can't move.
-- For a request that can't move, that no limit is to spare among those for days, for turns or for a
-  refusal.
+- That a limit keeps its date if it's the only one for its allowance to say "other outings use 0", or
+  if the request can't move.
+- For a request that can't move, that no limit is to spare among those that stop more days, among
+  those that stop more turns, or among those of a refusal.
 - Which mistake is reported, such as which booking or which repeated substitute it names.
 - That a refusal goes through each substitute only once.
 - That all the grants of several calls can be booked together, and then count as they did before.
