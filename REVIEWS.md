@@ -72,3 +72,69 @@ I saw each of these. None breaks a written rule, but each could hurt someone.
    promises of 500 turns on one day were accepted for a lever that allows 100 a year.
 10. **A list of limits can still be too long to send.** A lever allows 60 turns in 7 days, and is
     booked for one turn each week. A request for 80 turns on any day in 2027 got 53 limits.
+
+## 2027-01-08, a second review, of 59de40c
+The code is the same as in the first review. I found another bug of speed, and no wrong decision,
+untrue limit or panic.
+
+### What I tried
+- 2,000 random seasons of 12 requests, with loans of up to 800 days and windows up to a lifetime.
+  The answers agreed when requests were decided one a run with each grant copied into `booked`, when
+  dates were shifted by centuries, and when light, handling and travel were multiplied by about 10^13.
+  Shuffling the parts changed no outing. For 1,424 requests I also tried each first day by itself.
+- Those seasons against 020b33e, from before the last ticket. No verdict, machine or outing differed,
+  nor any limit of a request that can't move. Of the 2,576 decisions whose limits were merged, 1,104
+  then lost a limit as spare, so the open question in NOTES.md comes up often.
+- Names with Unicode line breaks, direction marks, JSON's own punctuation and two spellings of one
+  accent. Fields of the wrong type, and other ISO forms of dates.
+- A caller in another project: a copied collection, 20,000 calls of one request each, and machines
+  and requests written to JSON and read back.
+- For speed, 4,000 long loans among past use and future promises, 100,000 machines, 500 papers on
+  one machine, and 300 sisters that all list each other.
+
+### Bug: 360 plain refusals take 100 seconds if a later loan has the last of a lifetime allowance
+**Input.** 40 machines were each shown daily for 27 years. Each has one part, whose allowance for
+life has a year's turns left, and ten requests. The first in rank takes those turns in 2029, and the
+other nine ask for a year from March 2027. Unlike in the first review's bug, no request can move, and
+there are no parts to reorder. This Python prints it:
+
+```python
+import datetime as dt, json
+booked = [{"dates": str(dt.date(2000, 1, 1) + dt.timedelta(i)), "turns_per_day": 40}
+          for i in range(9862)]
+life = {"measure": "turns", "limit": 40 * (9862 + 365), "window_days": 3652425}
+machines = [{"name": f"m{m}", "kind": "original", "booked": booked,
+             "parts": [{"name": "lever", "allowances": [life]}]} for m in range(40)]
+first, others = "2029-01-01/2029-12-31", "2027-03-01/2028-02-28"
+requests = [{"id": f"m{m} r{i}", "rank": i, "purpose": "exhibition", "machine": f"m{m}",
+             "outing": {"dates": others if i else first, "turns_per_day": 40}}
+            for m in range(40) for i in range(10)]
+print(json.dumps({"machines": machines, "requests": requests}))
+```
+
+**The right answer** is 40 granted and 360 refused, within seconds. With `first` and `others`
+swapped, the program gives those counts in 0.8 seconds. README.md gives about 2 seconds for 10,000
+requests with 27 years of history, and warns only of many requests for one machine.
+
+**What it did.** It gave that answer after 101 seconds. With weekly shows in place of daily ones, it
+takes 15. 020b33e is as slow, so the last ticket didn't bring this in.
+
+### For the owner to decide
+I saw each of these too. None breaks a written rule. The numbers go on from the first review's.
+
+11. **A limit can show room that isn't there.** A lever allows 500 turns for life. It did 450 in 2020,
+    and 40 are promised for 2028. A request that needs 60 on 2027-06-06 is told "allows 500 turns in
+    the 3,652,425 days to 2027-06-06, and other outings use 450". One that needs 50 is refused too,
+    since only 10 are left. This is like 6, but within one allowance.
+12. **Someone who asks for a replica can use up the original,** if the replica lists it. A school
+    asked for 500 turns of a replica that was out, and got the original's whole year. A scholar of
+    the next rank, who required the original for 20 turns, was refused.
+13. **Wear that's left out counts as none.** A six-month exhibition with no `lux_hours_per_day` was
+    granted, with no warning, on a part that allows no light at all. So was a demonstration with no
+    `turns_per_day`, on one that allows no turns.
+14. **Only the command is strict about misspelled fields.** A library caller that used `json.decode`,
+    and not `json.decode_strict`, read `"allowance"` as no allowances, and 5,000 turns were granted
+    where 120 were left. `"require": "original"` was read as any machine. README.md doesn't say
+    which to use.
+15. **Light is never dimmed, as turns are cut.** A show at 400 lux-hours a day is refused outright by
+    a part that allows 390 a day.
