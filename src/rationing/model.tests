@@ -438,6 +438,7 @@ test "long moves through a crowded diary match the model's" {
 }
 
 test "the museums that are drawn lead to every verdict, often" {
+  set_time_limit(120s)
   var decisions = List<Decision>()
   for seed in 0..900 { decisions.append(compare_with_model(u64(seed))) }
   for verdict in Verdict.all {

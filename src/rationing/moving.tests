@@ -2,12 +2,7 @@ import json
 import ../report
 import ./collection { Collection }
 import ./machine { Allowance, Machine, Part }
-import ./samples { asking, limited, original }
-import ./span { Span }
-
-fn on(dates: Str, turns_per_day: u16 = 0) -> Outing {
-  Outing { dates: Span.read(dates) else panic("those are dates"), turns_per_day }
-}
+import ./samples { answers, asking, limited, on, original }
 
 fn show(outing: Outing, may_start: Str) -> Request {
   Request { ..asking("Thomas 1850", outing), may_start: on(may_start).dates }
@@ -19,19 +14,6 @@ fn thomas(take booked: List<Outing>) -> Machine {
 
 const replica = Machine { name: "Thomas replica", kind: :replica, parts: [Part { name: "body" }] }
 const sister = original("Thomas 1865", [Part { name: "drum" }])
-
-// Each request's id and verdict, and then the report's lines for what's given and for its limits.
-fn answers(machines: [Machine], requests: [Request]) -> List<Text> {
-  var museum = Collection(machines), lines = List<Text>()
-  for decision in museum.allocate(requests) {
-    lines.push("{decision.request.id} {decision.verdict().name}")
-    for line in report.as_text([decision]).lines()[1..] {
-      if not line.starts_with("  asked:") { lines.push(line.trim()) }
-    }
-  }
-
-  lines
-}
 
 fn rests_around(date: Str) -> Text {
   "limit: lever of Thomas 1850 is out on {date}, and rests 14 days between outings"
