@@ -1,7 +1,7 @@
 import ./machine { Part }
 import ./outing { Outing }
 import ./request { Requirement }
-import ./samples { asking, cranked, limited, original, visit }
+import ./samples { answers, asking, cranked, limited, on, original, visit }
 
 const mill = original("mill", [limited("gear", :turns, 100, 365)])
 
@@ -164,4 +164,39 @@ test "the repeat that's named is the one whose second mention comes first" (
   }
 
   expect mistake is none
+}
+
+const manual = Part { ..limited("manual", :light, 12000, 365), is_paper: true }
+const with_manual = original("A", [Part { name: "case" }, manual])
+const no_manual = Machine { ..original("B", [Part { name: "case" }]), substitutes: ["A"] }
+const unlit = on("2027-03-01/2027-08-31")
+
+fn exhibition(machine: Str, outing: Outing) -> Request {
+  Request { ..asking(machine, outing), purpose: :exhibition }
+}
+
+// The verdict, or else the mistake.
+fn outcome(request: Request) -> Text {
+  answers([with_manual, no_manual], [request])[0] catch mistake { "{mistake}" }
+}
+
+test "an exhibition with no light is a mistake if it might take a part that light harms" {
+  expect outcome(exhibition(each("A", "B"), unlit))
+    == "request show is an exhibition with no light, but manual of A has an allowance of light"
+}
+
+test "an exhibition that gives its light is charged for it" {
+  expect answers([with_manual], [exhibition("A", Outing { ..unlit, lux_hours_per_day: 400 })])[..2]
+    == ["show shortened", "given: A, 2027-03-01/2027-03-30 (30 days), 400 lux-hours a day"]
+}
+
+test "no light is needed if that part can't be taken, or for another purpose" {
+  expect outcome(
+    each(
+      exhibition("A", Outing { ..unlit, takes: :machine }),
+      Request { ..exhibition("B", unlit), requires: :this_machine },
+      Request { ..exhibition("A", unlit), purpose: :research },
+      Request { ..exhibition("A", unlit), purpose: :demonstration },
+    )
+  ) == "show granted"
 }
