@@ -124,6 +124,11 @@ pub fn Collection.allocate(edit self, requests: [Request]) -> List<Decision> fai
     every decision in result { @honors(decision) }
   }
 
+  // No exhibition is given a part that has an allowance of light without being charged some.
+  claim if succeeds {
+    every decision in result { @charges_light(decision) }
+  }
+
   // Every grant is entered in its machine's ledger, whose claims then cover it, and nothing else
   // changes.
   claim if succeeds { @is_after(old self, result) }
@@ -160,6 +165,15 @@ spec fn Collection.honors(self, decision: Decision) -> Bool {
   @ledgers.get(grant.machine) is some(ledger)
     and rules.will_do(ledger.machine, decision.request)
     and rules.is_usable(grant.outing, decision.request)
+}
+
+spec fn Collection.charges_light(self, decision: Decision) -> Bool {
+  grant = decision.grant else return true
+  @ledgers.get(grant.machine) is some(ledger)
+    and if decision.request.purpose == :exhibition
+        and rules.risks_fading(grant.outing, ledger.machine) {
+          grant.outing.lux_hours_per_day > 0
+        }
 }
 
 spec fn Collection.has_room(self, decision: Decision) -> Bool {

@@ -14,6 +14,13 @@ pub spec fn is_charged(outing: Outing, machine: Machine) -> Bool {
   any part in machine.parts { involves(outing, part) }
 }
 
+// The outing takes a part of the machine that has an allowance of light.
+pub spec fn risks_fading(outing: Outing, machine: Machine) -> Bool {
+  any part in machine.parts {
+    involves(outing, part) and any allowance in part.allowances { allowance.measure == :light }
+  }
+}
+
 spec fn daily_wear(outing: Outing, measure: Measure) -> Int {
   match measure {
     :turns => outing.turns_per_day
