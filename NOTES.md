@@ -32,6 +32,7 @@
 13. A request that can move never gets two limits for one allowance that both say that other outings
     use 0.
 14. A limit with no date names a real allowance of that part, with its true figures.
+15. No exhibition is given a part that has an allowance of light without being charged some light.
 
 ## Other rules
 - A sister counts as an original, and `this_machine` rules sisters out.
@@ -83,4 +84,7 @@
   the whole outing would end after 9999-12-31. Of those three, the first that applies is reported.
 - A booking of only papers, on a machine that has none, is a mistake whatever its dates or wear, even
   if nobody asks for that machine or its sister has papers. Of several, the first in `booked` is named.
+- An exhibition with no light is a mistake if it could be given a part that has an allowance of light.
+  The first such part is named, looking at its own machine and then at the suitable substitutes in
+  order.
 - Names are compared exactly, so case and spaces matter.

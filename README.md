@@ -62,10 +62,15 @@ All numbers are whole, and an unknown field is a mistake. Fields in bold are req
 | | `turns_per_day`, `lux_hours_per_day`, `handling_minutes_per_day`, `km_each_way` | The wear on each part that it takes. The default is 0. |
 | a request | **`id`**, **`machine`**, **`outing`** | Who asks, for which machine, and for what. |
 | | **`rank`** | The lowest number is served first. Ties go in the order given. |
-| | **`purpose`** | `exhibition`, `research` or `demonstration`. It's only a label. |
+| | **`purpose`** | `exhibition`, `research` or `demonstration`. It's only a label, except that an exhibition has to give its light. |
 | | `requires` | `any_machine` (the default), `original`, which allows a sister, or `this_machine`. |
 | | `may_start` | The days on which the outing may begin, written like `dates`. It includes the asked first day, which is the default. It has at most 366 days, and from its last the whole outing has to end by 9999-12-31. |
 | | `min_days`, `min_turns_per_day` | The least that's of use. The defaults are 1 day, and 1 turn if any are asked. |
+
+**Wear that's left out counts as none,** in a booking or a request, and there's no warning. The one
+exception is an exhibition whose light is 0 or left out. That request is a mistake if it would take a
+part that has an allowance of light, on its own machine or on any suitable substitute, needed or not.
+A library caller gets `:no_light(request, machine, part)`.
 
 **A booking of `papers` is charged only to the parts that are marked `is_paper`.** On a machine that
 has none, such a booking is a mistake, so if you take a machine's last paper off its list, take its
@@ -110,6 +115,7 @@ is any outing that's given, even if it's moved, shortened or on a substitute.
   other grants. The tallies are exact.
 - Every grant leaves each part that it takes its rest days, before and after every other outing.
 - Every grant, and every booking that's accepted, is charged to at least one part.
+- No exhibition is given a part that has an allowance of light without being charged some light.
 
 Bookings aren't held to the first two rules. Those that overlap, or are beyond an allowance, are
 accepted with no warning.

@@ -86,6 +86,9 @@ def draw_museum(machine_count, days_between_outings, request_count):
         }
         for i in range(request_count)
     ]
+    for request in requests:
+        if request["outing"]["lux_hours_per_day"] == 0:
+            request["purpose"] = "research"  # An exhibition has to give its light.
     return machines, requests
 
 

@@ -38,6 +38,7 @@ pub type Mistake =
   | unknown_machine(request: Text, machine: Text)
   | no_papers(request: Text, machine: Text)
   | not_original(request: Text, machine: Text)
+  | no_light(request: Text, machine: Text, part: Text)
 
 pub Mistake is Shown {
   fn text(self) -> Text {
@@ -55,6 +56,7 @@ pub Mistake is Shown {
       :unknown_machine(id, machine) => "request {id} is for {machine}, which isn't a machine"
       :no_papers(id, machine) => "request {id} is for the papers of {machine}, which has none"
       :not_original(id, machine) => "request {id} requires an original, but {machine} is a replica"
+      :no_light(id, machine, part) => "request {id} is an exhibition with no light, but {part} of {machine} has an allowance of light"
     }
   }
 }
@@ -70,6 +72,10 @@ pub fn Collection.new(machines: [Machine]) -> Collection fails Mistake {
         and ledger.machine == machine
         and ledger.granted.is_empty()
     }
+  }
+
+  claim if succeeds {
+    every _, ledger in result.ledgers { machines.has(ledger.machine) }
   }
 
   var ledgers = Map<Text, Ledger>()
@@ -143,6 +149,7 @@ pub fn Collection.allocate(edit self, requests: [Request]) -> List<Decision> fai
     invariant decisions.map(each => each.request) == ranked[..at]
     invariant @is_after(old self, decisions)
     invariant every decision in decisions { @honors(decision) }
+    invariant every decision in decisions { (old self).charges_light(decision) }
     invariant (old self).are_fair_in_turn(decisions)
 
     decision = @consider(request)
@@ -183,8 +190,21 @@ spec fn Collection.has_room(self, decision: Decision) -> Bool {
 
 // The requests have no mistake.
 spec fn Collection.can_decide(self, requests: [Request]) -> Bool {
-  rules.are_distinct(requests.map(request => request.id))
-    and every request in requests { @will_do(request.machine, request) }
+  rules.are_distinct(requests.map(request => request.id)) and every request in requests {
+    @will_do(request.machine, request) and not @lacks_light(request)
+  }
+}
+
+// It's an exhibition with no light, and a machine that it could be given has a part that would
+// fade.
+spec fn Collection.lacks_light(self, request: Request) -> Bool {
+  request.purpose == :exhibition
+    and request.outing.lux_hours_per_day == 0
+    and any name in [request.machine] + @substitutes_for(request) {
+      @will_do(name, request)
+        and @ledgers.get(name) is some(ledger)
+        and rules.risks_fading(request.outing, ledger.machine)
+    }
 }
 
 // The machines are as they were `before`, and each ledger has gained just what the decisions give.
@@ -343,6 +363,22 @@ fn Collection.check_requests(self, requests: [Request]) {
 
     if not wanted.machine.has_any(request.outing.takes) {
       fail Mistake.no_papers(request.id, request.machine)
+    }
+
+    @check_light(request)
+  }
+}
+
+// Whatever is on show is lit, so light that's left out would fade a part without being charged.
+fn Collection.check_light(self, request: Request) {
+  proved require @will_do(request.machine, request)
+  claim fails == @lacks_light(request)
+
+  if request.purpose != :exhibition or request.outing.lux_hours_per_day > 0 { return }
+  for name in [request.machine] + @ledger(request.machine).machine.substitutes {
+    machine = @ledger(name).machine
+    if request.accepts(machine) and machine.fading_part(request.outing.takes) is some(part) {
+      fail Mistake.no_light(request.id, name, part.name)
     }
   }
 }

@@ -200,3 +200,25 @@ test "no light is needed if that part can't be taken, or for another purpose" {
     )
   ) == "show granted"
 }
+
+test "the part that's named is the first that light harms, on its own machine before any other" {
+  dial = limited("dial", :light, 0, 1)
+  var museum = Collection([
+    Machine {
+      ..original("mill", [Part { name: "case" }, manual]),
+      substitutes: ["B", "copy", "C"],
+    },
+    original("C", [limited("gear", :turns, 0, 1), dial, Part { ..dial, name: "plate" }]),
+    Machine { ..original("copy", [dial]), kind: :replica },
+    original("B", [Part { name: "case" }]),
+  ])
+  bare = exhibition("mill", Outing { ..unlit, takes: :machine })
+  expect museum.allocate([exhibition("mill", unlit)]) fails :no_light("show", "mill", "manual")
+  expect museum.allocate([bare]) fails :no_light("show", "copy", "dial")
+  expect museum.allocate([Request { ..bare, requires: :original }]) fails :no_light(
+    "show",
+    "C",
+    "dial",
+  )
+  expect verdicts(museum.allocate([Request { ..bare, requires: :this_machine }])) == "show granted"
+}

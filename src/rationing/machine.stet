@@ -49,6 +49,13 @@ pub data Machine is Json {
 
 pub fn Machine.has_any(self, takes: Takes) -> Bool { @parts.any(part => part.goes_with(takes)) }
 
+// Of the parts that would go out, the first that has an allowance of light.
+internal fn Machine.fading_part(self, takes: Takes) -> read Part? {
+  @parts.first_where(
+    part => part.goes_with(takes) and part.allowances.any(each => each.measure == :light)
+  )
+}
+
 // The days in the longest of its parts' rests and windows.
 internal fn Machine.longest_period(self) -> Int {
   claim every part in @parts {

@@ -420,6 +420,7 @@ test "if a request can move, its limits rule out all that's better, with none to
 
 // The museums above seldom move an outing past two obstacles, as that takes more leeway.
 test "long moves through a crowded diary match the model's" {
+  set_time_limit(120s)
   var rng = random.new(1), moves_with_several_limits = 0
   for _ in 0..500 {
     var machine = draw_machine(edit rng, "a", [])

@@ -8,8 +8,12 @@ pub fn grant_can_be_booked(machines: [Machine], requests: [Request], turn: Size)
   claim if succeeds { result }
 
   var museum = Collection(machines), kept = copy machines
+  spec fresh = museum
   decisions = museum.allocate(requests)
   grant = decisions[turn].grant else return true
+  prove museum.honors(decisions[turn])
+  prove fresh.ledgers.get(grant.machine) is some(ledger)
+    and rules.is_charged(grant.outing, ledger.machine)
   given = machines.find_where(each => each.name == grant.machine) else return false
   kept[given].booked.push(grant.outing)
   _ = Collection(kept) catch _ { return false }
