@@ -1,11 +1,7 @@
 # Notes
 
 ## Open questions about the spec
-- **Should a limit stay if one with no date leaves it nothing to explain?** Say that a lever allows 60
-  turns a day and is out on 20 June, and 80 turns are asked for 10 June or any other day in June.
-  "Allows 60 turns on any day" rules out the 20th too, so "is out on 2027-06-20" is to spare. The
-  ticket "Say an allowance once" has other limits keep their wording and order, but it doesn't lift
-  rule 12. So that limit is dropped. To keep it, rule 12 would have to say less.
+None.
 
 ## Rules that must always hold
 1. No grant takes any part or paper beyond an allowance in any rolling window, counting past use,
@@ -75,7 +71,7 @@
   5. If two or more that remain are for one allowance of one part, and say that other outings use 0,
      they become one limit with no date, where the first of them stood. One alone keeps its date.
   6. Step 4 is done again, since a limit with no date rules out more than those that it stands for.
-     That can drop a limit of any kind, even another that has no date.
+     That can drop a limit of any kind, even a booking, or another that has no date.
 - One mistake in the input leaves every request undecided. These are mistakes: a repeated machine
   name, request id, or part name within a machine; an unknown machine; a machine that's its own
   substitute; turns on an outing of only papers; a request for only the papers of a machine that has
