@@ -222,3 +222,25 @@ test "the part that's named is the first that light harms, on its own machine be
   )
   expect verdicts(museum.allocate([Request { ..bare, requires: :this_machine }])) == "show granted"
 }
+
+test "a request for a replica passes over an original, and leaves it its turns" {
+  lender = original("A", [limited("lever", :turns, 500, 365)])
+  free = Machine { name: "Q", kind: :replica, parts: [Part { name: "body" }] }
+  out = Machine { ..free, name: "R", substitutes: ["A"], booked: [on("2027-06-10")] }
+  requests: List<Request> = [
+    Request { ..asking("R", on("2027-06-10", 500)), id: "school" },
+    Request { ..asking("A", on("2027-09-01", 20)), id: "scholar", rank: 2, requires: :original },
+  ]
+  is_out = "limit: body of R is out on 2027-06-10"
+  for_scholar: List<Text> = ["scholar granted", "given: A, 2027-09-01 (1 day), 20 turns a day"]
+  expect answers([lender, out], requests) == ["school refused", is_out] + for_scholar
+  expect answers([lender, Machine { ..out, substitutes: ["A", "Q"] }, free], requests)
+    == ["school substituted", "given: Q, 2027-06-10 (1 day), 500 turns a day", is_out] + for_scholar
+}
+
+test "an exhibition of a replica needs no light for an original that it lists" {
+  expect answers(
+    [with_manual, Machine { ..no_manual, kind: :replica }],
+    [exhibition("B", unlit)],
+  )[0] == "show granted"
+}
