@@ -135,6 +135,11 @@ pub fn Collection.allocate(edit self, requests: [Request]) -> List<Decision> fai
     every decision in result { @charges_light(decision) }
   }
 
+  // A request for a replica is never given an original.
+  claim if succeeds {
+    every decision in result { @spares_originals(decision) }
+  }
+
   // Every grant is entered in its machine's ledger, whose claims then cover it, and nothing else
   // changes.
   claim if succeeds { @is_after(old self, result) }
@@ -181,6 +186,12 @@ spec fn Collection.charges_light(self, decision: Decision) -> Bool {
         and rules.risks_fading(grant.outing, ledger.machine) {
           grant.outing.lux_hours_per_day > 0
         }
+}
+
+spec fn Collection.spares_originals(self, decision: Decision) -> Bool {
+  grant = decision.grant else return true
+  @ledgers.get(grant.machine)?.machine.kind == :replica
+    or @ledgers.get(decision.request.machine)?.machine.kind == :original
 }
 
 spec fn Collection.has_room(self, decision: Decision) -> Bool {

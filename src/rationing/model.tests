@@ -213,6 +213,7 @@ fn expected_decision(machines: Map<Name, Machine>, request: Request) -> Decision
   offers = wanted.substitutes
     .map(name => machines[name])
     .filter(other => other.kind == :original or request.requires != :original)
+    .filter(other => other.kind == :replica or wanted.kind == :original)
     .filter(other => request.outing.takes != :papers or other.parts.any(part => part.is_paper))
     .map(other => offer(other, request))
   in_full = offers.filter(
