@@ -29,9 +29,11 @@ None.
     use 0.
 14. A limit with no date names a real allowance of that part, with its true figures.
 15. No exhibition is given a part that has an allowance of light without being charged some light.
+16. A request for a replica is never given an original.
 
 ## Other rules
 - A sister counts as an original, and `this_machine` rules sisters out.
+- A replica may list an original, but it's passed over, and no limit is named for it.
 - A proposed substitute holds its allowance, before anyone accepts it.
 - A request *can move* if its `may_start` has more than one day. Any other keeps its first day, so a
   machine that's still resting on that day isn't offered.

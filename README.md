@@ -88,6 +88,9 @@ nearest to the one asked, and then the earlier.
    give all its days and turns, or else by the first that can give enough. It gets that one's best.
 5. Otherwise it's **refused**.
 
+Only a *suitable* substitute is tried. `requires` has to allow it, and for an outing of only papers it
+has to have some. An original is never suitable for a request that names a replica.
+
 ## The library
 In your own project, run `stet add DIR museum/rationing`, where DIR is this folder, and then
 `import museum/rationing`. [rationing.stet](rationing.stet) lists its types, and its code is in
@@ -128,13 +131,12 @@ accepted with no warning.
 - A request gets the machine that the five steps above call for, counting just what's booked and
   what was granted before its turn. It gets that machine's best, from any allowed first day.
 - A request that requires an original is never given a replica, and one that requires
-  `this_machine` is never given another.
+  `this_machine` is never given another. A request for a replica is never given an original.
 - Nobody is given more days or turns than they asked for, or less than the least that they could use.
 - An outing begins on a day that its request allows. Its first day changes only for a gain: no nearer
   allowed day on that machine would give as much.
 - A request is refused exactly when nothing of use fits from any allowed first day, on its machine or
-  on a suitable substitute. A substitute is suitable if `requires` allows it and, for an outing of
-  only papers, it has some.
+  on a suitable substitute.
 
 **The limits that are named**
 - A decision names a limit for each machine that fell short, and for no other. The machine that was

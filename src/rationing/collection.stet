@@ -174,9 +174,7 @@ fn by_rank(requests: [Request]) -> List<Request> {
 // If there's a grant, it's one that the requester could use, of a machine that will do for them.
 spec fn Collection.honors(self, decision: Decision) -> Bool {
   grant = decision.grant else return true
-  @ledgers.get(grant.machine) is some(ledger)
-    and rules.will_do(ledger.machine, decision.request)
-    and rules.is_usable(grant.outing, decision.request)
+  @will_do(grant.machine, decision.request) and rules.is_usable(grant.outing, decision.request)
 }
 
 spec fn Collection.charges_light(self, decision: Decision) -> Bool {
@@ -267,10 +265,7 @@ fn Collection.consider(self, request: Request) -> Decision {
     invariant tried.first_where(each => each.grant is not none)?.grant?.machine
       == names[..at].first_where(each => @can_serve(each, request))
 
-    other = @ledger(name)
-    if request.accepts(other.machine) and other.machine.has_any(request.outing.takes) {
-      tried.push(decide_with(other, request))
-    }
+    if @is_suitable(name, request) { tried.push(decide_with(@ledger(name), request)) }
   }
 
   chosen = tried.first_where(each => each.is_in_full())
@@ -285,6 +280,17 @@ fn Collection.consider(self, request: Request) -> Decision {
     proof refusal_is_explained(self, own_offer, tried, decision)
     decision
   }
+}
+
+// Whether the request may be given this machine.
+fn Collection.is_suitable(self, name: Name, request: Request) -> Bool {
+  proved require @ledgers.has(name), @ledgers.has(request.machine)
+  claim result == @will_do(name, request)
+
+  machine = @ledger(name).machine
+  request.accepts(machine)
+    and machine.has_any(request.outing.takes)
+    and (machine.kind == :replica or @ledger(request.machine).machine.kind == :original)
 }
 
 // The decision gives the best that this one machine can bear, and says what limits it.
@@ -304,7 +310,7 @@ spec fn is_offer_of(decision: Decision, ledger: Ledger, request: Request) -> Boo
 
 spec fn Collection.is_offer(self, decision: Decision, machine: Name, request: Request) -> Bool {
   @ledgers.get(machine) is some(ledger)
-    and rules.will_do(ledger.machine, request)
+    and @will_do(machine, request)
     and is_offer_of(decision, ledger, request)
 }
 
@@ -387,8 +393,8 @@ fn Collection.check_light(self, request: Request) {
 
   if request.purpose != :exhibition or request.outing.lux_hours_per_day > 0 { return }
   for name in [request.machine] + @ledger(request.machine).machine.substitutes {
-    machine = @ledger(name).machine
-    if request.accepts(machine) and machine.fading_part(request.outing.takes) is some(part) {
+    if @ledger(name).machine.fading_part(request.outing.takes) is some(part)
+        and @is_suitable(name, request) {
       fail Mistake.no_light(request.id, name, part.name)
     }
   }

@@ -2,13 +2,15 @@
 part of collection
 
 spec fn Collection.will_do(self, machine: Name, request: Request) -> Bool {
-  @ledgers.get(machine) is some(ledger) and rules.will_do(ledger.machine, request)
+  @ledgers.get(machine) is some(ledger)
+    and @ledgers.get(request.machine) is some(wanted)
+    and rules.will_do(ledger.machine, wanted.machine, request)
 }
 
 // The machine could go on this outing as things stand, and the requester would take that.
 spec fn Collection.can_lend(self, machine: Name, outing: Outing, request: Request) -> Bool {
   @ledgers.get(machine) is some(ledger)
-    and rules.will_do(ledger.machine, request)
+    and @will_do(machine, request)
     and rules.is_usable(outing, request)
     and ledger.fits(outing)
 }

@@ -145,9 +145,12 @@ pub spec fn meets_requirement(machine: Machine, request: Request) -> Bool {
     and not (request.requires == :this_machine and machine.name != request.machine)
 }
 
-// The requester would accept the machine, and it has something that the outing takes.
-pub spec fn will_do(machine: Machine, request: Request) -> Bool {
-  meets_requirement(machine, request) and is_charged(request.outing, machine)
+// The requester would accept the machine, and it has something that the outing takes. It isn't an
+// original if the `wanted` one is a replica.
+pub spec fn will_do(machine: Machine, wanted: Machine, request: Request) -> Bool {
+  meets_requirement(machine, request)
+    and is_charged(request.outing, machine)
+    and not (wanted.kind == :replica and machine.kind == :original)
 }
 
 pub spec fn days_moved(outing: Outing, request: Request) -> Int {
