@@ -186,7 +186,7 @@ test "an exhibition with no light is a mistake if it might take a part that ligh
 }
 
 test "an exhibition that gives its light is charged for it" {
-  expect answers([with_manual], [exhibition("A", Outing { ..unlit, lux_hours_per_day: 400 })])[..2]
+  expect answers([with_manual], [exhibition("A", lit("2027-03-01/2027-08-31", 400))])[..2]
     == ["show shortened", "given: A, 2027-03-01/2027-03-30 (30 days), 400 lux-hours a day"]
 }
 
@@ -243,4 +243,28 @@ test "an exhibition of a replica needs no light for an original that it lists" {
     [with_manual, Machine { ..no_manual, kind: :replica }],
     [exhibition("B", unlit)],
   )[0] == "show granted"
+}
+
+test "a refusal names the fullest window, so the room that it shows is there" {
+  booked: List<Outing> = [on("2027-03-01", 450), on("2027-09-01", 40)]
+  machine = original("A", [limited("lever", :turns, 500, 365)], booked)
+  sixty = Request { ..asking("A", on("2027-06-06", 60)), min_turns_per_day: 60 }
+  flexible = Request { ..sixty, may_start: on("2027-06-01/2027-06-30").dates }
+  expect answers([machine], [each(sixty, flexible)]) == [
+    "show refused",
+    "limit: lever of A allows 500 turns in the 365 days to 2027-09-01, and other outings use 490",
+  ]
+  expect answers([machine], [asking("A", on("2027-06-06", 10))])[0] == "show granted"
+}
+
+fn lit(dates: Str, lux_hours_per_day: u16) -> Outing { Outing { ..on(dates), lux_hours_per_day } }
+
+test "a show is told of the fullest window, whatever the least that it could use" {
+  booked: List<Outing> = [lit("2026-11-01/2026-11-15", 400), lit("2027-09-01/2027-09-10", 300)]
+  machine = Machine { ..with_manual, booked }
+  show = exhibition("A", lit("2027-03-01/2027-04-30", 400))
+  limit = "limit: manual of A allows 12000 lux-hours in the 365 days to 2027-09-10, and other outings use 9000"
+  expect answers([machine], [Request { ..show, min_days: each(21, 15) }]) == ["show refused", limit]
+  expect answers([machine], [show])
+    == ["show shortened", "given: A, 2027-03-01/2027-03-07 (7 days), 400 lux-hours a day", limit]
 }
