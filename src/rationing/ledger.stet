@@ -43,6 +43,20 @@ pub spec fn Ledger.is_true(self, obstacle: Obstacle, outing: Outing) -> Bool {
   }
 }
 
+// If the obstacle names a window, that's as full as any of the allowance's that the outing
+// overdraws.
+pub spec fn Ledger.is_fullest(self, obstacle: Obstacle, outing: Outing) -> Bool {
+  :allowance(short) = obstacle.cause else return true
+  others = @machine.booked + @granted
+  any part in @machine.parts {
+    part.name == obstacle.part and every end: DayNumber {
+      if rules.overdraws(outing, others, part, short.allowance, end) {
+        rules.is_as_full(others, part, short.allowance, short.window_end, end)
+      }
+    }
+  }
+}
+
 // Why an outing can't be granted.
 pub data Obstacle { part: Name, cause: Cause }
 
@@ -148,7 +162,7 @@ pub fn Ledger.new(take machine: Machine) -> Ledger { Ledger { machine } }
 pub fn Ledger.obstacle(self, outing: Outing) -> Obstacle? {
   claim (result is none) == @fits(outing)
   claim if result is some(found) { @is_true(found, outing) and found.rules_out(outing) }
-  claim if result is some(found) { found.date() is not none }
+  claim if result is some(found) { found.date() is not none and @is_fullest(found, outing) }
 
   others = @outings_near(outing.dates)
   for part in @machine.parts {

@@ -34,7 +34,8 @@ fn used_in_window(outings: [Outing], part: Part, allowance: Allowance, end: Int)
   total
 }
 
-// All that keeps the part from the outing: its rest, and then each allowance, all by date.
+// All that keeps the part from the outing: its rest by date, and then each allowance, with the
+// fullest window first and then by date.
 fn causes(machine: Machine, part: Part, outing: Outing) -> List<Cause> {
   var found = List<Cause>()
   if not is_out(part, outing, outing.dates.first) { return found }
@@ -47,14 +48,17 @@ fn causes(machine: Machine, part: Part, outing: Outing) -> List<Cause> {
   }
 
   for allowance in part.allowances {
+    var overdrawn = List<Shortfall>()
     for window_end in 0..horizon {
       added = used_in_window([outing], part, allowance, window_end)
       if added == 0 { continue }
       used = used_in_window(machine.booked, part, allowance, window_end)
       if used + added > allowance.limit {
-        found.push(:allowance(Shortfall { allowance, window_end, used }))
+        overdrawn.push(Shortfall { allowance, window_end, used })
       }
     }
+
+    for short in overdrawn.sorted_by(each => -each.used) { found.push(:allowance(short)) }
   }
 
   found
@@ -395,6 +399,39 @@ test "lifting the limits of every part that isn't named would give nothing more"
     decision = decide_afresh([machine], [request])[0]
     lifted = with_named_parts(machine, decision.limits)
     expect decide_afresh([lifted], [request])[0].grant == decision.grant
+  }
+}
+
+// This doesn't depend on the rule that chooses among windows.
+test "whoever is refused by an allowance can have the room that its limit shows" (seed: u64) {
+  var rng = random.new(seed)
+  for _ in 0..20 {
+    allowance = Allowance { measure: :turns, limit: rng.below(60), window_days: 1 + rng.below(40) }
+    parts: List<Part> = [Part { name: "gear", allowances: [allowance] }]
+    booked = List.filled_by(4, _ => draw_outing(edit rng, parts))
+    machine = Machine { name: "a", kind: :original, parts, booked }
+    outing = Outing { ..draw_outing(edit rng, parts), turns_per_day: 1 + rng.below(40) }
+    request = Request {
+      id: "r",
+      rank: 1,
+      purpose: :research,
+      machine: "a",
+      outing,
+      min_days: length(outing),
+      min_turns_per_day: outing.turns_per_day,
+    }
+
+    [limit] = decide_afresh([machine], [request])[0].limits else continue
+    :allowance(short) = limit.obstacle.cause else continue
+    turns_per_day = Int(allowance.limit - short.used) / length(outing)
+    if turns_per_day <= 0 { continue }
+    modest = Request {
+      ..request,
+      outing: Outing { ..outing, turns_per_day },
+      min_turns_per_day: none,
+    }
+
+    expect decide_afresh([machine], [modest])[0].verdict() == :granted
   }
 }
 

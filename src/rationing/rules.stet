@@ -84,6 +84,20 @@ pub spec fn overdraws(
   added > 0 and window_use(others, part, allowance, end) + added > allowance.limit
 }
 
+// Other outings use more of the window that ends on `end` than of the one that ends on `other`, or
+// they use as much and it's no later.
+pub spec fn is_as_full(
+  others: [Outing],
+  part: Part,
+  allowance: Allowance,
+  end: Int,
+  other: Int,
+) -> Bool {
+  used = window_use(others, part, allowance, end)
+  other_used = window_use(others, part, allowance, other)
+  used > other_used or (used == other_used and end <= other)
+}
+
 // The outing's own wear is beyond the allowance in some window.
 pub spec fn is_beyond(outing: Outing, allowance: Allowance) -> Bool {
   any end: DayNumber {

@@ -98,6 +98,7 @@ fn longest_fit(
 }
 
 // The obstacle is true, and rules out something that the requester would rather have than `best`.
+// If it names a window, that's the fullest of those that such an outing would overdraw.
 pub spec fn is_real_limit(
   obstacle: Obstacle,
   best: Outing?,
@@ -105,7 +106,9 @@ pub spec fn is_real_limit(
   request: Request,
 ) -> Bool {
   ledger.is_true(obstacle, request.outing) and any other: Outing {
-    rules.would_rather(other, best, request) and obstacle.rules_out(other)
+    rules.would_rather(other, best, request)
+      and obstacle.rules_out(other)
+      and ledger.is_fullest(obstacle, other)
   }
 }
 
