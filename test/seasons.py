@@ -1,0 +1,73 @@
+#!/usr/bin/env python3
+"""Runs the built program, $PROGRAM, on seasons that each have to be decided in a few seconds."""
+import collections
+import datetime
+import json
+import os
+import subprocess
+import time
+
+LIFE = 3_652_425
+
+
+def day(count):
+    return str(datetime.date(2000, 1, 1) + datetime.timedelta(count))
+
+
+def allowance(measure, limit, window_days):
+    return {"measure": measure, "limit": limit, "window_days": window_days}
+
+
+def run(title, machines, requests):
+    source = json.dumps({"machines": machines, "requests": requests}).encode()
+    began = time.monotonic()
+    output = subprocess.run(
+        [os.environ["PROGRAM"], "--json", "-"],
+        input=source,
+        stdout=subprocess.PIPE,
+        check=True,
+        timeout=10,
+    ).stdout
+    decisions = json.loads(output)
+    print(f"{title}: {time.monotonic() - began:.1f} s, {verdicts(decisions)}")
+    return decisions
+
+
+def verdicts(decisions):
+    return dict(collections.Counter(each["verdict"] for each in decisions))
+
+
+def limits(decision):
+    return [f"{each['part']} of {each['machine']} {each['reason']}" for each in decision["limits"]]
+
+
+def last_year_of_turns(first, others, window_end):
+    """Each machine has a year's turns left for life, which the first in rank takes."""
+    booked = [{"dates": day(i), "turns_per_day": 40} for i in range(9862)]
+    lever = {"name": "lever", "allowances": [allowance("turns", 409080, LIFE)]}
+    machines = [
+        {"name": f"m{m}", "kind": "original", "booked": booked, "parts": [lever]} for m in range(40)
+    ]
+    requests = [
+        {
+            "id": f"m{m} r{rank}",
+            "rank": rank,
+            "purpose": "exhibition",
+            "machine": f"m{m}",
+            "outing": {"dates": others if rank else first, "turns_per_day": 40},
+        }
+        for m in range(40)
+        for rank in range(10)
+    ]
+    decisions = run(f"the last turns go to {first}", machines, requests)
+    assert verdicts(decisions[:40]) == {"granted": 40}
+    assert verdicts(decisions[40:]) == {"refused": 360}
+    for decision in decisions[40:]:
+        assert limits(decision) == [
+            f"lever of {decision['request'].split()[0]} allows 409080 turns in the 3,652,425 days"
+            f" to {window_end}, and other outings use 409080"
+        ]
+
+
+last_year_of_turns("2029-01-01/2029-12-31", "2027-03-01/2028-02-28", "2029-12-31")
+last_year_of_turns("2027-03-01/2028-02-28", "2029-01-01/2029-12-31", "2029-01-01")
