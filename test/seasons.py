@@ -4,14 +4,26 @@ import collections
 import datetime
 import json
 import os
+import random
 import subprocess
 import time
 
 LIFE = 3_652_425
+PAST = 9862  # The days from 2000 to 2027.
+DAILY = {
+    "turns": "turns_per_day",
+    "light": "lux_hours_per_day",
+    "handling": "handling_minutes_per_day",
+}
+rng = random.Random(1)
 
 
 def day(count):
     return str(datetime.date(2000, 1, 1) + datetime.timedelta(count))
+
+
+def span(first, days):
+    return f"{day(first)}/{day(first + days - 1)}"
 
 
 def allowance(measure, limit, window_days):
@@ -43,7 +55,7 @@ def limits(decision):
 
 def last_year_of_turns(first, others, window_end):
     """Each machine has a year's turns left for life, which the first in rank takes."""
-    booked = [{"dates": day(i), "turns_per_day": 40} for i in range(9862)]
+    booked = [{"dates": day(i), "turns_per_day": 40} for i in range(PAST)]
     lever = {"name": "lever", "allowances": [allowance("turns", 409080, LIFE)]}
     machines = [
         {"name": f"m{m}", "kind": "original", "booked": booked, "parts": [lever]} for m in range(40)
@@ -71,3 +83,37 @@ def last_year_of_turns(first, others, window_end):
 
 last_year_of_turns("2029-01-01/2029-12-31", "2027-03-01/2028-02-28", "2029-12-31")
 last_year_of_turns("2027-03-01/2028-02-28", "2029-01-01/2029-12-31", "2029-01-01")
+
+
+def loans_before_promises(title):
+    """Long loans find an allowance all but spent, by history and by what's promised after them."""
+    field = DAILY[measure := rng.choice(list(DAILY))]
+    days, leeway = rng.choice([200, 365, 1000]), rng.choice([1, 1, 30, 366])
+    window_days = rng.choice([3650, 7300, LIFE])
+    later, step = PAST + leeway + days + rng.randrange(100), rng.choice([1, 2, days])
+    promised = [span(first, step) for first in range(later, later + days, step)]
+    booked = [{"dates": day(i), field: 10} for i in range(PAST)]
+    booked += [{"dates": dates, field: 40} for dates in promised]
+    rng.shuffle(booked)
+
+    # The fullest window ends with the last promise, and has room for just a few more days.
+    room = rng.choice([0, 1, 20])
+    end = later + len(promised) * step
+    used = 10 * min(PAST, window_days - (end - PAST)) + 40 * (end - later)
+    part = {"name": "lever", "allowances": [allowance(measure, used + 40 * room, window_days)]}
+    request = {
+        "rank": 1,
+        "purpose": "research",
+        "machine": "A",
+        "outing": {"dates": span(PAST, days), field: 40},
+        "may_start": span(PAST, leeway),
+        "min_days": room + 1,
+        "min_turns_per_day": 40 if measure == "turns" else 0,
+    }
+    machine = {"name": "A", "kind": "original", "parts": [part], "booked": booked}
+    decisions = run(title, [machine], [{"id": f"r{i}", **request} for i in range(200)])
+    assert verdicts(decisions) == {"refused": 200}
+
+
+for count in range(12):
+    loans_before_promises(f"loans before promises, {count}")
