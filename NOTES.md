@@ -50,8 +50,9 @@ None.
   papers if it has any. One that has none isn't offered for a request that takes only papers.
 - To turn a proposal down, decide the requests again without that one, or with a stricter `requires`.
 - If several parts stop the same outings, the first in the machine's list is named. Its rest is
-  looked at before its allowances, and the window that's reported is the earliest that would be
-  overdrawn.
+  looked at before its allowances.
+- Of an allowance's windows that an outing would overdraw, the one that's reported is the one in which
+  other outings use the most, and the earliest of those.
 - Of a part's allowances, the first in its list that's short is named. Of outings that clash, it's
   the one that begins first, and then the one that ends first. The order of `booked` changes no
   decision.

@@ -144,6 +144,9 @@ accepted with no warning.
   shortened, or if it's suitable and the request is refused.
 - Each limit names a real part, with true figures. One with no date names one of that part's
   allowances.
+- A limit that names a window rules out an outing that the requester would rather have. Of that
+  allowance's windows that this outing would overdraw, it names the one in which other outings use
+  the most, and the earliest of those.
 - A machine's limits together rule out every outing that the requester could use and would rather
   have from it, and each rules out at least one. A part that isn't named may be in the way too, and
   may allow less than the one that is.

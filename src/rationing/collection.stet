@@ -8,6 +8,7 @@ import ./request { Request }
 import ./rules
 import ./shortening
 import ./span { Span }
+import ./windows
 
 part fairness, priority, rebooking
 
@@ -117,9 +118,9 @@ pub fn Collection.new(machines: [Machine]) -> Collection fails Mistake {
 // the order that they're given in. Every grant and proposed substitute counts against later
 // requests, in later calls too. If any request has a mistake, none is decided.
 pub fn Collection.allocate(edit self, requests: [Request]) -> List<Decision> fails Mistake {
-  // A tally could overflow only with trillions of outings, and `shortfall` halves a run of days, so
+  // A tally could overflow only with trillions of outings, and `fullest` halves a run of days, so
   // it's never more than 23 calls deep.
-  claim never panics except [ledger.tally, ledger.shortfall, "deep recursion"]
+  claim never panics except [windows.tally, windows.Windows.within, "deep recursion"]
   claim terminates
 
   claim succeeds == @can_decide(requests)

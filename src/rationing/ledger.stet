@@ -4,6 +4,7 @@ import ./machine { Allowance, Machine, Name, Part, RestDays }
 import ./outing { Measure, Outing }
 import ./rules
 import ./span { Span, last_day_of_calendar }
+import ./windows { Windows }
 
 pub type Ledger { pub readonly machine: Machine, pub readonly granted: List<Outing> = [] }
   // No grant adds to a window that's beyond its allowance, when everything in it is counted.
@@ -172,9 +173,12 @@ pub fn Ledger.obstacle(self, outing: Outing) -> Obstacle? {
     }
 
     for allowance in part.allowances {
-      // A window that ends after the calendar holds nothing that the calendar's last one doesn't.
-      last_end = min(outing.dates.last + allowance.window_days - 1, last_day_of_calendar)
-      if shortfall(others, part, allowance, outing, outing.dates.first, last_end) is some(found) {
+      prove every end in outing.dates.first..outing.dates.last + allowance.window_days {
+        rules.window_use(others, part, allowance, end)
+          == rules.window_use(@machine.booked + @granted, part, allowance, end)
+      }
+
+      if shortfall(others, part, allowance, outing) is some(found) {
         return Obstacle { part: part.name, cause: :allowance(found) }
       }
     }
@@ -224,56 +228,25 @@ fn clash(others: [Outing], part: Part, outing: Outing) -> Clash? {
   Clash { other: found.dates, rest_days: part.rest_days }
 }
 
-// Of the windows that end on the days `first_end` to `last_end`, finds the earliest that the outing
-// would overdraw. If all the days that they cover have room together, then each window has, so most
-// are never tallied one by one.
-fn shortfall(
-  others: [Outing],
-  part: Part,
-  allowance: Allowance,
-  outing: Outing,
-  first_end: DayNumber,
-  last_end: DayNumber,
-) -> Shortfall? {
-  require first_end <= last_end
+// Of the allowance's windows that the outing would overdraw, finds the one in which other outings
+// use the most, and the earliest of those.
+fn shortfall(others: [Outing], part: Part, allowance: Allowance, outing: Outing) -> Shortfall? {
   proved require rules.involves(outing, part)
   claim if result is some(found) {
     found.allowance == allowance
-      and first_end <= found.window_end <= last_end
       and found.used == rules.window_use(others, part, allowance, found.window_end)
       and rules.overdraws(outing, others, part, allowance, found.window_end)
-  } else {
-    every end in first_end..=last_end { not rules.overdraws(outing, others, part, allowance, end) }
   }
 
-  decreases last_end - first_end
-
-  from = first_end - allowance.window_days + 1
-  added = outing.wear(allowance.measure, from, last_end)
-  if added == 0 { return none }
-
-  used = tally(others, part, allowance.measure, from, last_end)
-  if used + added <= allowance.limit { return none }
-  if first_end == last_end { return Shortfall { allowance, window_end: last_end, used } }
-
-  // Leaving out the rest of a long history makes the tallies below much quicker.
-  nearby = others.filter(other => other.dates.touches(from, last_end))
-  prove every end in first_end..=last_end {
-    rules.window_use(nearby, part, allowance, end) == rules.window_use(others, part, allowance, end)
+  claim every end: DayNumber {
+    if rules.overdraws(outing, others, part, allowance, end) {
+      result is some(found) and rules.is_as_full(others, part, allowance, found.window_end, end)
+    }
   }
 
-  middle = first_end + (last_end - first_end) / 2
-  shortfall(nearby, part, allowance, outing, first_end, middle)
-    else shortfall(nearby, part, allowance, outing, middle + 1, last_end)
-}
-
-fn tally(outings: [Outing], part: Part, measure: Measure, from: Int, to: Int) -> i128 {
-  claim result == rules.total_wear(outings, part, measure, from, to)
-
-  var total = i128(0)
-  for outing in outings {
-    if part.goes_with(outing.takes) { total += outing.wear(measure, from, to) }
-  }
-
-  total
+  // A window that ends after the calendar holds nothing that the calendar's last one doesn't.
+  last = min(outing.dates.last + allowance.window_days - 1, last_day_of_calendar)
+  windows = Windows(others, part, allowance, Span { first: outing.dates.first, last })
+  window = try windows.fullest(outing, allowance.limit)
+  Shortfall { allowance, window_end: window.end, used: window.used }
 }

@@ -99,7 +99,7 @@ test "a part's rest is named before its allowances, with the earliest clash" {
     == :rest(Clash { other: Span { first: 3, last: 3 }, rest_days: 3 })
 }
 
-test "a part's first allowance that's short is named, with its earliest window" {
+test "a part's first allowance that's short is named, with the earliest of its fullest windows" {
   weekly = Allowance { measure: :turns, limit: 20, window_days: 7 }
   daily = Allowance { measure: :turns, limit: 5, window_days: 1 }
   ledger = Ledger(original("mill", [Part { name: "gear", allowances: [weekly, daily] }]))

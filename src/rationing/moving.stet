@@ -90,7 +90,7 @@ pub spec fn has_no_echoes(obstacles: [Obstacle]) -> Bool {
 // NOTES.md says how this chooses, where several sets would do.
 fn limits_on_all_days(ledger: Ledger, request: Request, best: Outing?) -> List<Obstacle> {
   proved require shortening.is_best_fit(best, ledger, request)
-  claim every obstacle in result { ledger.is_true(obstacle, request.outing) }
+  claim every obstacle in result { shortening.is_real_limit(obstacle, best, ledger, request) }
   claim has_none_to_spare(result, best, request)
   claim has_no_echoes(result)
   claim every other: Outing {
@@ -118,12 +118,13 @@ fn limits_on_all_days(ledger: Ledger, request: Request, best: Outing?) -> List<O
   // A limit with no date rules out more than those that it stands for, so others may be to spare.
   merged = without_echoes(dated)
   needed = if merged == dated { dated } else { without_spares(merged, better) }
+  prove are_true(needed, ledger, request.outing)
   proof needed_are_not_spare(needed, better, best, request)
   needed.map(finding => finding.obstacle)
 }
 
-// The latest first day is at the front, since the ledger names the earliest clash or window, and
-// that tends to stop earlier first days too.
+// The latest first day is at the front, since the ledger names the earliest clash, and the earliest
+// of the fullest windows. Those tend to stop earlier first days too.
 fn all_gains(request: Request, best: Outing?) -> List<Gain> {
   proved require if best is some(outing) { rules.is_usable(outing, request) }
   claim every gain in result { gain.improves_on(best, request) }
@@ -151,8 +152,14 @@ fn all_gains(request: Request, best: Outing?) -> List<Gain> {
 // An obstacle, and the outing that the ledger gave it for.
 data Finding { obstacle: Obstacle, outing: Outing }
 
+spec fn Finding.is_true(self, ledger: Ledger, asked: Outing) -> Bool {
+  ledger.is_true(@obstacle, asked)
+    and @obstacle.rules_out(@outing)
+    and ledger.is_fullest(@obstacle, @outing)
+}
+
 spec fn are_true(findings: [Finding], ledger: Ledger, outing: Outing) -> Bool {
-  every each in findings { ledger.is_true(each.obstacle, outing) }
+  every each in findings { each.is_true(ledger, outing) }
 }
 
 spec fn explains(findings: [Finding], outing: Outing) -> Bool {
@@ -227,7 +234,7 @@ fn rule_out(ledger: Ledger, gain: Gain, edit known: List<Finding>) -> Bool {
   claim every each in old known { known.has(each) }
   claim every each in known {
     (old known).has(each)
-      or (ledger.is_true(each.obstacle, gain.shortest)
+      or (each.is_true(ledger, gain.shortest)
         and each.obstacle.date() is not none
         and gain.has_with_fewest_turns(each.outing))
   }

@@ -174,6 +174,7 @@ fn obstacles(ledger: Ledger, gain: Gain) -> List<Obstacle> {
     ledger.is_true(obstacle, gain.shortest)
       and any last in gain.shortest.dates.last..=gain.last_end {
         obstacle.rules_out(gain.ending_on(last))
+          and ledger.is_fullest(obstacle, gain.ending_on(last))
       }
   }
 
@@ -197,6 +198,13 @@ fn obstacles(ledger: Ledger, gain: Gain) -> List<Obstacle> {
       ledger.is_true(bar.obstacle, gain.shortest)
         and last <= bar.last <= gain.last_end
         and bar.obstacle.rules_out(gain.ending_on(bar.last))
+    }
+
+    invariant every bar in bars {
+      any end in first_end..=gain.last_end {
+        bar.obstacle.rules_out(gain.ending_on(end))
+          and ledger.is_fullest(bar.obstacle, gain.ending_on(end))
+      }
     }
 
     invariant every j in 0..bars.size {
