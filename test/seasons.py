@@ -117,3 +117,42 @@ def loans_before_promises(title):
 
 for count in range(12):
     loans_before_promises(f"loans before promises, {count}")
+
+
+def outings(decisions):
+    return [(each["verdict"], each.get("outing")) for each in decisions]
+
+
+def school_visits(title, parts, booked, turns=80):
+    """200 schools can each come on any day of 2027. The order of the parts changes no outing."""
+    school = {
+        "rank": 1,
+        "purpose": "demonstration",
+        "machine": "A",
+        "outing": {"dates": "2027-06-10", **SHOW, "turns_per_day": turns},
+        "may_start": "2027-01-01/2027-12-31",
+    }
+    requests = [{"id": f"s{i}", **school} for i in range(200)]
+    machine = {"name": "A", "kind": "original", "parts": parts, "booked": booked}
+    decisions = run(title, [machine], requests)
+    turned = run(f"{title}, last part first", [{**machine, "parts": parts[-1:] + parts[:-1]}], requests)
+    assert outings(turned) == outings(decisions)
+    return decisions
+
+
+SHOW = {"turns_per_day": 60, "lux_hours_per_day": 400, "handling_minutes_per_day": 30}
+LEVER = {"name": "lever", "allowances": [allowance("turns", 60, 1)]}
+
+decade = [allowance(measure, 600 * SHOW[field], 3650) for measure, field in DAILY.items()]
+decisions = school_visits(
+    "school visits",
+    [{"name": f"p{i}", "allowances": decade} for i in range(11)] + [LEVER],
+    [{"dates": day(7 * i), **SHOW} for i in range(1670)],
+)
+assert verdicts(decisions) == {"shortened": 78, "refused": 122}
+assert [(each["outing"]["dates"], each["outing"]["turns_per_day"]) for each in decisions[:2]] == [
+    ("2027-06-10", 60),
+    ("2027-06-09", 60),
+]
+assert limits(decisions[0]) == ["lever of A allows 60 turns on any day"]
+assert limits(decisions[1]) == [*limits(decisions[0]), "p0 of A is out on 2027-06-10"]
