@@ -156,3 +156,26 @@ assert [(each["outing"]["dates"], each["outing"]["turns_per_day"]) for each in d
 ]
 assert limits(decisions[0]) == ["lever of A allows 60 turns on any day"]
 assert limits(decisions[1]) == [*limits(decisions[0]), "p0 of A is out on 2027-06-10"]
+
+
+def nearly_spent_parts(title):
+    """Many parts have long windows, no two alike, with room for just some of the schools."""
+    gap = rng.choice([3, 7, 14])
+    booked = [{"dates": day(i), **SHOW} for i in range(0, PAST + rng.randrange(1, 6) * 365, gap)]
+    years, room = rng.choice([2, 10, 20]), rng.randrange(20, 150)
+
+    # A heavy loan may keep those windows full until it rolls out of them, some time in 2027.
+    heavy = {field: rng.choice([0, room]) * amount for field, amount in SHOW.items()}
+    booked.append({"dates": day(PAST - years * 365 + rng.randrange(200)), **heavy})
+    parts = []
+    for i in range(rng.randrange(10, 30)):
+        days = years * 365 + i
+        shows = days // gap + 1 + room
+        allowances = [allowance(measure, shows * SHOW[field], days) for measure, field in DAILY.items()]
+        parts.append({"name": f"p{i}", "rest_days": rng.choice([0, gap // 7]), "allowances": allowances})
+    decisions = school_visits(title, parts + [LEVER], booked, turns=rng.choice([80, 8000]))
+    assert verdicts(decisions)["shortened"] >= 20
+
+
+for count in range(6):
+    nearly_spent_parts(f"nearly spent parts, {count}")
