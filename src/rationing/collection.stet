@@ -4,6 +4,7 @@ import ./ledger { Ledger }
 import ./machine { Machine, Name }
 import ./moving
 import ./outing { Outing }
+import ./outlook { Outlook }
 import ./request { Request }
 import ./rules
 import ./shortening
@@ -320,11 +321,12 @@ fn decide_with(ledger: Ledger, request: Request) -> Decision {
   claim is_offer_of(result, ledger, request)
 
   machine = ledger.machine.name
-  best = moving.best_fit(ledger, request)
+  var outlook = Outlook(ledger, request.possible_dates())
+  best = moving.best_fit(edit outlook, request)
   Decision {
     request,
     grant: best.map(outing => Grant { machine, outing }),
-    limits: moving.limits(ledger, request, best).map(obstacle => Limit { machine, obstacle }),
+    limits: moving.limits(edit outlook, request, best).map(obstacle => Limit { machine, obstacle }),
   }
 }
 

@@ -2,9 +2,9 @@
 import time { DayNumber }
 import ./machine { Allowance, Machine, Name, Part, RestDays }
 import ./outing { Measure, Outing }
+import ./outlook { Outlook }
 import ./rules
 import ./span { Span, last_day_of_calendar }
-import ./windows { Windows }
 
 pub type Ledger { pub readonly machine: Machine, pub readonly granted: List<Outing> = [] }
   // No grant adds to a window that's beyond its allowance, when everything in it is counted.
@@ -162,44 +162,9 @@ pub fn Ledger.new(take machine: Machine) -> Ledger { Ledger { machine } }
 // Returns the first part that can't bear the outing, or none if they all can.
 pub fn Ledger.obstacle(self, outing: Outing) -> Obstacle? {
   claim (result is none) == @fits(outing)
-  claim if result is some(found) { @is_true(found, outing) and found.rules_out(outing) }
-  claim if result is some(found) { found.date() is not none and @is_fullest(found, outing) }
 
-  others = @outings_near(outing.dates)
-  for part in @machine.parts {
-    if not part.goes_with(outing.takes) { continue }
-    if clash(others, part, outing) is some(found) {
-      return Obstacle { part: part.name, cause: :rest(found) }
-    }
-
-    for allowance in part.allowances {
-      prove every end in outing.dates.first..outing.dates.last + allowance.window_days {
-        rules.window_use(others, part, allowance, end)
-          == rules.window_use(@machine.booked + @granted, part, allowance, end)
-      }
-
-      if shortfall(others, part, allowance, outing) is some(found) {
-        return Obstacle { part: part.name, cause: :allowance(found) }
-      }
-    }
-  }
-
-  none
-}
-
-// All the outings that a rest or a window can reach from these dates, and seldom any others. Each
-// part goes through the list several times, and a request that can move asks about many dates.
-fn Ledger.outings_near(self, dates: Span) -> List<Outing> {
-  reach = @machine.longest_period()
-  var near = @machine.booked + @granted
-
-  // Trimming is wasted if a window covers the whole history, and the list's ends are a good guide.
-  ends = [near.first()?.dates, @machine.booked.last()?.dates]
-  if ends.any(end => end is some(other) and other.days_apart(dates) >= reach) {
-    near.retain(other => other.dates.days_apart(dates) < reach)
-  }
-
-  near
+  var outlook = Outlook(self, outing.dates)
+  outlook.obstacle(outing)
 }
 
 // Promises the outing, or else changes nothing and returns what's in its way.
@@ -211,42 +176,4 @@ pub fn Ledger.grant(edit self, outing: Outing) -> Obstacle? {
   if @obstacle(outing) is some(found) { return found }
   @granted.push(outing)
   none
-}
-
-fn clash(others: [Outing], part: Part, outing: Outing) -> Clash? {
-  // No clash begins earlier, so this one rules out every shorter outing that any of them does.
-  claim every other in others {
-    if part.goes_with(other.takes) and other.dates.days_apart(outing.dates) < part.rest_days {
-      result is some(found) and found.other.first <= other.dates.first
-    }
-  }
-
-  clashing = others.filter(
-    other => part.goes_with(other.takes) and other.dates.days_apart(outing.dates) < part.rest_days
-  )
-  found = try clashing.min_by(other => (other.dates.first, other.dates.last))
-  Clash { other: found.dates, rest_days: part.rest_days }
-}
-
-// Of the allowance's windows that the outing would overdraw, finds the one in which other outings
-// use the most, and the earliest of those.
-fn shortfall(others: [Outing], part: Part, allowance: Allowance, outing: Outing) -> Shortfall? {
-  proved require rules.involves(outing, part)
-  claim if result is some(found) {
-    found.allowance == allowance
-      and found.used == rules.window_use(others, part, allowance, found.window_end)
-      and rules.overdraws(outing, others, part, allowance, found.window_end)
-  }
-
-  claim every end: DayNumber {
-    if rules.overdraws(outing, others, part, allowance, end) {
-      result is some(found) and rules.is_as_full(others, part, allowance, found.window_end, end)
-    }
-  }
-
-  // A window that ends after the calendar holds nothing that the calendar's last one doesn't.
-  last = min(outing.dates.last + allowance.window_days - 1, last_day_of_calendar)
-  windows = Windows(others, part, allowance, Span { first: outing.dates.first, last })
-  window = try windows.fullest(outing, allowance.limit)
-  Shortfall { allowance, window_end: window.end, used: window.used }
 }

@@ -56,6 +56,12 @@ internal fn Machine.fading_part(self, takes: Takes) -> read Part? {
   )
 }
 
+internal fn Machine.longest_rest(self) -> Int {
+  claim every part in @parts { part.rest_days <= result }
+
+  @parts.map(part => part.rest_days).max() else 0
+}
+
 // The days in the longest of its parts' rests and windows.
 internal fn Machine.longest_period(self) -> Int {
   claim every part in @parts {

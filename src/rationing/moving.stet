@@ -4,21 +4,23 @@ import time { DayNumber }
 import ./gain { Gain, gains, rules_out_all_between }
 import ./ledger { Ledger, Obstacle, true_obstacle_stops }
 import ./outing { Outing }
+import ./outlook { Outlook }
 import ./request { Request }
 import ./rules
 import ./shortening
 
 // Returns the outing with the most turns a day that fits, then the most days, then the nearest
 // first day, and then the earlier. Returns none if nothing fits that the requester could use.
-pub fn best_fit(ledger: Ledger, request: Request) -> Outing? {
-  claim shortening.is_best_fit(result, ledger, request)
+pub fn best_fit(edit outlook: Outlook, request: Request) -> Outing? {
+  proved require outlook.dates == request.possible_dates()
+  claim shortening.is_best_fit(result, outlook.ledger, request)
 
   // Nobody is moved for nothing: what fits as asked is given, and any nearer day would give less.
-  claim if ledger.fits(request.outing) { result == request.outing }
+  claim if outlook.ledger.fits(request.outing) { result == request.outing }
   claim every other: Outing {
     if result is some(given)
         and rules.is_usable(other, request)
-        and ledger.fits(other)
+        and outlook.ledger.fits(other)
         and rules.days_moved(other, request) < rules.days_moved(given, request) {
       other.turns_per_day < given.turns_per_day
         or (other.turns_per_day == given.turns_per_day and rules.days(other) < rules.days(given))
@@ -26,22 +28,25 @@ pub fn best_fit(ledger: Ledger, request: Request) -> Outing? {
   }
 
   asked = request.outing.dates.first
-  var best = shortening.best_from(ledger, request, asked), known = List<Finding>()
+  var best = shortening.best_from(edit outlook, request, asked), known = List<Finding>()
 
   // Each day is often a little better than its neighbor, and each that's better takes a search. So
   // this goes from long strides to short ones, and then few days improve on those before them.
   starts = request.start_days().each_day().sorted_by(day => -(day - asked).trailing_zeros())
   prove every day: DayNumber { starts.has(day) == rules.may_begin(day, request) }
   for at, first in starts {
-    invariant if best is some(outing) { rules.is_usable(outing, request) and ledger.fits(outing) }
+    invariant if best is some(outing) {
+      rules.is_usable(outing, request) and outlook.ledger.fits(outing)
+    }
+
     invariant every other: Outing {
-      if rules.would_rather(other, best, request) and ledger.fits(other) {
+      if rules.would_rather(other, best, request) and outlook.ledger.fits(other) {
         other.dates.first != asked and not starts[..at].has(other.dates.first)
       }
     }
 
-    if first != asked and can_improve(ledger, request, best, first, edit known) {
-      best = shortening.best_from(ledger, request, first)
+    if first != asked and can_improve(edit outlook, request, best, first, edit known) {
+      best = shortening.best_from(edit outlook, request, first)
     }
   }
 
@@ -49,10 +54,14 @@ pub fn best_fit(ledger: Ledger, request: Request) -> Outing? {
 }
 
 // Says why `best`, which `best_fit` returned, is no better than it is.
-pub fn limits(ledger: Ledger, request: Request, best: Outing?) -> List<Obstacle> {
-  proved require shortening.is_best_fit(best, ledger, request)
+pub fn limits(edit outlook: Outlook, request: Request, best: Outing?) -> List<Obstacle> {
+  proved require outlook.dates == request.possible_dates()
+  proved require shortening.is_best_fit(best, outlook.ledger, request)
   claim result.is_empty() == (best == request.outing)
-  claim every obstacle in result { shortening.is_real_limit(obstacle, best, ledger, request) }
+  claim every obstacle in result {
+    shortening.is_real_limit(obstacle, best, outlook.ledger, request)
+  }
+
   claim every other: Outing {
     if rules.would_rather(other, best, request) {
       any obstacle in result { obstacle.rules_out(other) }
@@ -64,9 +73,9 @@ pub fn limits(ledger: Ledger, request: Request, best: Outing?) -> List<Obstacle>
   claim if request.can_move() { has_no_echoes(result) }
 
   if request.can_move() {
-    limits_on_all_days(ledger, request, best)
+    limits_on_all_days(edit outlook, request, best)
   } else {
-    shortening.limits(ledger, request, best)
+    shortening.limits(edit outlook, request, best)
   }
 }
 
@@ -88,9 +97,13 @@ pub spec fn has_no_echoes(obstacles: [Obstacle]) -> Bool {
 }
 
 // NOTES.md says how this chooses, where several sets would do.
-fn limits_on_all_days(ledger: Ledger, request: Request, best: Outing?) -> List<Obstacle> {
-  proved require shortening.is_best_fit(best, ledger, request)
-  claim every obstacle in result { shortening.is_real_limit(obstacle, best, ledger, request) }
+fn limits_on_all_days(edit outlook: Outlook, request: Request, best: Outing?) -> List<Obstacle> {
+  proved require outlook.dates == request.possible_dates()
+  proved require shortening.is_best_fit(best, outlook.ledger, request)
+  claim every obstacle in result {
+    shortening.is_real_limit(obstacle, best, outlook.ledger, request)
+  }
+
   claim has_none_to_spare(result, best, request)
   claim has_no_echoes(result)
   claim every other: Outing {
@@ -102,14 +115,16 @@ fn limits_on_all_days(ledger: Ledger, request: Request, best: Outing?) -> List<O
   better = all_gains(request, best)
   var found = List<Finding>()
   for at, gain in better {
-    invariant are_true(found, ledger, request.outing)
+    invariant are_true(found, outlook.ledger, request.outing)
     invariant every each in found {
       is_among(each.outing, better) and each.obstacle.date() is not none
     }
 
     invariant every done in better[..at] { covers(found, done) }
 
-    if not rule_out(ledger, gain, edit found) { panic("nothing better than the best fit fits") }
+    if not rule_out(edit outlook, gain, edit found) {
+      panic("nothing better than the best fit fits")
+    }
   }
 
   found.sort_by(finding => finding.obstacle.date() else panic("the ledger names a date"))
@@ -118,7 +133,7 @@ fn limits_on_all_days(ledger: Ledger, request: Request, best: Outing?) -> List<O
   // A limit with no date rules out more than those that it stands for, so others may be to spare.
   merged = without_echoes(dated)
   needed = if merged == dated { dated } else { without_spares(merged, better) }
-  prove are_true(needed, ledger, request.outing)
+  prove are_true(needed, outlook.ledger, request.outing)
   proof needed_are_not_spare(needed, better, best, request)
   needed.map(finding => finding.obstacle)
 }
@@ -193,35 +208,38 @@ spec fn is_among(outing: Outing, better: [Gain]) -> Bool {
 
 // Whether something better than `best` fits from `first`.
 fn can_improve(
-  ledger: Ledger,
+  edit outlook: Outlook,
   request: Request,
   best: Outing?,
   first: DayNumber,
   edit known: List<Finding>,
 ) -> Bool {
-  proved require rules.may_begin(first, request), are_true(known, ledger, request.outing)
+  proved require outlook.dates == request.possible_dates()
+  proved require rules.may_begin(first, request), are_true(known, outlook.ledger, request.outing)
   proved require if best is some(outing) { rules.is_usable(outing, request) }
-  claim are_true(known, ledger, request.outing)
+  claim are_true(known, outlook.ledger, request.outing)
   claim result == any other: Outing {
-    other.dates.first == first and rules.would_rather(other, best, request) and ledger.fits(other)
+    other.dates.first == first
+      and rules.would_rather(other, best, request)
+      and outlook.ledger.fits(other)
   }
 
   better = gains(request, best, first)
   for at, gain in better {
-    invariant are_true(known, ledger, request.outing)
+    invariant are_true(known, outlook.ledger, request.outing)
     invariant every done in better[..at] {
       every other: Outing {
-        if done.has(other) { not ledger.fits(other) }
+        if done.has(other) { not outlook.ledger.fits(other) }
       }
     }
 
-    if not rule_out(ledger, gain, edit known) { return true }
+    if not rule_out(edit outlook, gain, edit known) { return true }
     prove every each in known {
       every other: Outing {
-        if gain.has(other) and each.obstacle.rules_out(other) { not ledger.fits(other) }
+        if gain.has(other) and each.obstacle.rules_out(other) { not outlook.ledger.fits(other) }
       }
     } by {
-      true_obstacle_stops(ledger, each.obstacle, other)
+      true_obstacle_stops(outlook.ledger, each.obstacle, other)
     }
   }
 
@@ -230,11 +248,13 @@ fn can_improve(
 
 // Adds to what's known until that rules out all of the gain, or returns false if some of it fits.
 // One obstacle tends to stop many first days, and is far quicker to ask than the ledger.
-fn rule_out(ledger: Ledger, gain: Gain, edit known: List<Finding>) -> Bool {
+fn rule_out(edit outlook: Outlook, gain: Gain, edit known: List<Finding>) -> Bool {
+  proved require outlook.dates.first <= gain.shortest.dates.first,
+    gain.last_end <= outlook.dates.last
   claim every each in old known { known.has(each) }
   claim every each in known {
     (old known).has(each)
-      or (each.is_true(ledger, gain.shortest)
+      or (each.is_true(outlook.ledger, gain.shortest)
         and each.obstacle.date() is not none
         and gain.has_with_fewest_turns(each.outing))
   }
@@ -242,7 +262,9 @@ fn rule_out(ledger: Ledger, gain: Gain, edit known: List<Finding>) -> Bool {
   claim if result {
     covers(known, gain)
   } else {
-    any other: Outing { gain.has_with_fewest_turns(other) and ledger.fits(other) }
+    any other: Outing {
+      gain.has_with_fewest_turns(other) and outlook.ledger.fits(other)
+    }
   }
 
   var next = coverage(known, gain)
@@ -251,7 +273,7 @@ fn rule_out(ledger: Ledger, gain: Gain, edit known: List<Finding>) -> Bool {
 
     decreases if next is :gap(left) { gain.last_end + 1 - left.dates.last } else { 0 }
 
-    obstacle = ledger.obstacle(outing) else return false
+    obstacle = outlook.obstacle(outing) else return false
     known.push(Finding { obstacle, outing })
     next = coverage(known, gain)
   }

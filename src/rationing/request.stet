@@ -35,6 +35,12 @@ pub data Request is Json {
 
 pub fn Request.start_days(self) -> Span { @may_start else @outing.dates.first_days(1) }
 
+// From the earliest day that the outing may begin to the latest that it may end.
+pub fn Request.possible_dates(self) -> Span {
+  starts = @start_days()
+  Span { first: starts.first, last: starts.last + @outing.dates.days() - 1 }
+}
+
 pub fn Request.can_move(self) -> Bool {
   claim result == (@may_start is some(allowed) and allowed.first < allowed.last)
 

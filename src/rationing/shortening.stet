@@ -3,6 +3,7 @@ import time { DayNumber }
 import ./gain { Gain, gains, rules_out_all_between }
 import ./ledger { Ledger, Obstacle }
 import ./outing { Outing, Units }
+import ./outlook { Outlook }
 import ./request { Request }
 import ./rules
 
@@ -25,28 +26,31 @@ pub spec fn is_fit_from(first: Int, outing: Outing, ledger: Ledger, request: Req
 
 // Returns the outing with the most turns a day that fits and, of those, the one with the most days.
 // Returns none if nothing fits that the requester could use.
-pub fn best_from(ledger: Ledger, request: Request, first: DayNumber) -> Outing? {
+pub fn best_from(edit outlook: Outlook, request: Request, first: DayNumber) -> Outing? {
+  proved require outlook.dates == request.possible_dates()
   proved require rules.may_begin(first, request)
-  claim if result is some(outing) { is_fit_from(first, outing, ledger, request) }
+  claim if result is some(outing) { is_fit_from(first, outing, outlook.ledger, request) }
   claim every other: Outing {
-    if is_fit_from(first, other, ledger, request) { not rules.would_rather(other, result, request) }
+    if is_fit_from(first, other, outlook.ledger, request) {
+      not rules.would_rather(other, result, request)
+    }
   }
 
   var too_many = request.outing.turns_per_day
-  if longest_fit(ledger, request, first, too_many) is some(outing) { return outing }
+  if longest_fit(edit outlook, request, first, too_many) is some(outing) { return outing }
 
   // Whatever fits would fit with fewer turns, so the most can be found by halving.
-  var best = try longest_fit(ledger, request, first, request.fewest_turns())
+  var best = try longest_fit(edit outlook, request, first, request.fewest_turns())
   while too_many - best.turns_per_day > 1 {
     invariant every other: Outing {
-      if is_fit_from(first, other, ledger, request) {
+      if is_fit_from(first, other, outlook.ledger, request) {
         other.turns_per_day < too_many
           and (other.turns_per_day < best.turns_per_day or other.dates.last <= best.dates.last)
       }
     }
 
     turns = best.turns_per_day + (too_many - best.turns_per_day) / 2
-    if longest_fit(ledger, request, first, turns) is some(outing) {
+    if longest_fit(edit outlook, request, first, turns) is some(outing) {
       best = outing
     } else {
       too_many = turns
@@ -59,29 +63,31 @@ pub fn best_from(ledger: Ledger, request: Request, first: DayNumber) -> Outing? 
 // Halving won't do here. A longer outing may fit where a shorter one doesn't, because its way out
 // and its way back no longer share a window.
 fn longest_fit(
-  ledger: Ledger,
+  edit outlook: Outlook,
   request: Request,
   first: DayNumber,
   turns_per_day: Units,
 ) -> Outing? {
+  proved require outlook.dates == request.possible_dates()
   proved require rules.may_begin(first, request)
   require request.fewest_turns() <= turns_per_day <= request.outing.turns_per_day
   claim if result is some(outing) {
-    is_fit_from(first, outing, ledger, request) and outing.turns_per_day == turns_per_day
+    is_fit_from(first, outing, outlook.ledger, request) and outing.turns_per_day == turns_per_day
   }
 
   // Nothing longer fits, with these turns or with more.
   claim every other: Outing {
-    if is_fit_from(first, other, ledger, request) and other.turns_per_day >= turns_per_day {
+    if is_fit_from(first, other, outlook.ledger, request) and other.turns_per_day >= turns_per_day {
       result is some(outing) and other.dates.last <= outing.dates.last
     }
   }
 
   var latest: Obstacle? = none
   for days in reverse request.min_days..request.outing.dates.days() + 1 {
-    invariant if latest is some(obstacle) { ledger.is_true(obstacle, request.outing) }
+    invariant if latest is some(obstacle) { outlook.ledger.is_true(obstacle, request.outing) }
     invariant every other: Outing {
-      if is_fit_from(first, other, ledger, request) and other.turns_per_day >= turns_per_day {
+      if is_fit_from(first, other, outlook.ledger, request)
+          and other.turns_per_day >= turns_per_day {
         other.dates.days() < days
       }
     }
@@ -90,7 +96,7 @@ fn longest_fit(
 
     // One obstacle tends to rule out many lengths, and is far quicker to ask than the ledger.
     if latest is some(obstacle) and obstacle.blocks(outing) { continue }
-    latest = ledger.obstacle(outing)
+    latest = outlook.obstacle(outing)
     if latest is none { return outing }
   }
 
@@ -114,10 +120,11 @@ pub spec fn is_real_limit(
 
 // Says why nothing better than `best` fits from the first day that's asked. That's what stops more
 // days and then what stops more turns a day, or if there's no fit, what stops all that's of use.
-pub fn limits(ledger: Ledger, request: Request, best: Outing?) -> List<Obstacle> {
-  proved require is_best_fit(best, ledger, request)
+pub fn limits(edit outlook: Outlook, request: Request, best: Outing?) -> List<Obstacle> {
+  proved require outlook.dates == request.possible_dates()
+  proved require is_best_fit(best, outlook.ledger, request)
   claim has_no_repeats(result)
-  claim every obstacle in result { is_real_limit(obstacle, best, ledger, request) }
+  claim every obstacle in result { is_real_limit(obstacle, best, outlook.ledger, request) }
   claim every other: Outing {
     if rules.would_rather(other, best, request)
         and other.dates.first == request.outing.dates.first {
@@ -128,7 +135,7 @@ pub fn limits(ledger: Ledger, request: Request, best: Outing?) -> List<Obstacle>
   var found = List<Obstacle>()
   better = gains(request, best, request.outing.dates.first)
   for at, gain in better {
-    invariant every obstacle in found { is_real_limit(obstacle, best, ledger, request) }
+    invariant every obstacle in found { is_real_limit(obstacle, best, outlook.ledger, request) }
     invariant every done in better[..at] {
       every other: Outing {
         if done.has(other) {
@@ -137,7 +144,7 @@ pub fn limits(ledger: Ledger, request: Request, best: Outing?) -> List<Obstacle>
       }
     }
 
-    found.append(obstacles(ledger, gain))
+    found.append(obstacles(edit outlook, gain))
   }
 
   first_mentions(found)
@@ -164,17 +171,19 @@ data Bar { obstacle: Obstacle, last: DayNumber }
 
 // Returns obstacles that together rule out every length of the gain, with none to spare, and the
 // one for the shortest first. One is enough unless travel stops only some lengths.
-fn obstacles(ledger: Ledger, gain: Gain) -> List<Obstacle> {
+fn obstacles(edit outlook: Outlook, gain: Gain) -> List<Obstacle> {
+  proved require outlook.dates.first <= gain.shortest.dates.first,
+    gain.last_end <= outlook.dates.last
   proved require every other: Outing {
-    if gain.has_with_fewest_turns(other) { not ledger.fits(other) }
+    if gain.has_with_fewest_turns(other) { not outlook.ledger.fits(other) }
   }
 
   claim not result.is_empty()
   claim every obstacle in result {
-    ledger.is_true(obstacle, gain.shortest)
+    outlook.ledger.is_true(obstacle, gain.shortest)
       and any last in gain.shortest.dates.last..=gain.last_end {
         obstacle.rules_out(gain.ending_on(last))
-          and ledger.is_fullest(obstacle, gain.ending_on(last))
+          and outlook.ledger.is_fullest(obstacle, gain.ending_on(last))
       }
   }
 
@@ -186,7 +195,7 @@ fn obstacles(ledger: Ledger, gain: Gain) -> List<Obstacle> {
 
   // Usually what stops the shortest stops them all, which saves going through the lengths.
   first_end = gain.shortest.dates.last
-  if ledger.obstacle(gain.shortest) is some(obstacle)
+  if outlook.obstacle(gain.shortest) is some(obstacle)
       and obstacle.blocks(gain.ending_on(gain.last_end)) {
     proof rules_out_all_between(obstacle, gain, first_end, gain.last_end)
     return [obstacle]
@@ -195,7 +204,7 @@ fn obstacles(ledger: Ledger, gain: Gain) -> List<Obstacle> {
   var bars = List<Bar>()
   for last in reverse first_end..gain.last_end + 1 {
     invariant every bar in bars {
-      ledger.is_true(bar.obstacle, gain.shortest)
+      outlook.ledger.is_true(bar.obstacle, gain.shortest)
         and last <= bar.last <= gain.last_end
         and bar.obstacle.rules_out(gain.ending_on(bar.last))
     }
@@ -203,7 +212,7 @@ fn obstacles(ledger: Ledger, gain: Gain) -> List<Obstacle> {
     invariant every bar in bars {
       any end in first_end..=gain.last_end {
         bar.obstacle.rules_out(gain.ending_on(end))
-          and ledger.is_fullest(bar.obstacle, gain.ending_on(end))
+          and outlook.ledger.is_fullest(bar.obstacle, gain.ending_on(end))
       }
     }
 
@@ -222,7 +231,7 @@ fn obstacles(ledger: Ledger, gain: Gain) -> List<Obstacle> {
     outing = gain.ending_on(last)
     if bars.last() is some(bar) and bar.obstacle.blocks(outing) { continue }
 
-    obstacle = ledger.obstacle(outing) else panic("more than the best fit doesn't fit")
+    obstacle = outlook.obstacle(outing) else panic("more than the best fit doesn't fit")
 
     // If it also stops an earlier bar's longest outing, it stops all between, and takes their
     // place.

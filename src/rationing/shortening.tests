@@ -4,8 +4,9 @@ import ./samples { asking, cranked, limited, original, visit }
 // The best fit, and the parts that set its limits.
 fn fit(take parts: List<Part>, request: Request) -> (Outing?, List<Text>) {
   ledger = Ledger(original("mill", parts, [visit(500, 500)]))
-  best = best_from(ledger, request, request.outing.dates.first)
-  (best, limits(ledger, request, best).map(obstacle => obstacle.part))
+  var outlook = Outlook(ledger, request.possible_dates())
+  best = best_from(edit outlook, request, request.outing.dates.first)
+  (best, limits(edit outlook, request, best).map(obstacle => obstacle.part))
 }
 
 const gear = limited("gear", :turns, 100, 365)

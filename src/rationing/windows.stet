@@ -6,22 +6,37 @@ import ./rules
 import ./span { Span }
 
 // The windows of `days` days that end on each day of `ends`, and what other outings use in them.
+// Each search keeps what it works out, so the next has less to do.
 pub type Windows {
   pub readonly measure: Measure,
   pub readonly days: WindowDays,
   pub readonly ends: Span,
-  steady: i128,           // The wear of the outings that put the same into every window.
-  varying: List<Outing>,  // The rest of the outings.
-  most: i128,             // No window holds more than this.
+  steady: i128,                // The wear of the outings that put the same into every window.
+  varying: List<Outing>,       // The rest of the outings.
+  halves: List<Windows> = [],  // The early and the late half, once a search has needed them.
+  most: i128,                  // No window holds more than this.
 }
   claim every end in @ends.first..=@ends.last { @used(end) <= @most }
   claim if @ends.first == @ends.last { @used(@ends.first) == @most }
+  claim @halves.is_empty() or @splits_into(@halves)
 
 // A window, by its last day, and what other outings use in it.
 pub data Window { end: DayNumber, used: i128 }
 
 pub spec fn Windows.used(self, end: Int) -> Int {
   @steady + wear_of(@varying, @measure, end - @days + 1, end)
+}
+
+spec fn Windows.splits_into(self, halves: [Windows]) -> Bool {
+  halves.size == 2
+    and halves[0].ends.first == @ends.first
+    and halves[0].ends.last + 1 == halves[1].ends.first
+    and halves[1].ends.last == @ends.last
+    and every half in halves {
+      half.measure == @measure
+        and half.days == @days
+        and every end in half.ends.first..=half.ends.last { half.used(end) == @used(end) }
+    }
 }
 
 spec fn wear_of(outings: [Outing], measure: Measure, from: Int, to: Int) -> Int {
@@ -62,7 +77,8 @@ pub fn Windows.new(others: [Outing], part: Part, allowance: Allowance, ends: Spa
 
 // Of the windows that the outing would take beyond `limit`, finds the one in which other outings
 // use the most, and the earliest of those. It's `best` unless one of them beats that.
-pub fn Windows.fullest(self, outing: Outing, limit: Units, best: Window? = none) -> Window? {
+pub fn Windows.fullest(edit self, outing: Outing, limit: Units, best: Window? = none) -> Window? {
+  claim identical(self, Windows { ..old self, halves: @halves, most: @most })
   claim result == best
     or (result is some(found)
       and found.used == @used(found.end)
@@ -80,14 +96,26 @@ pub fn Windows.fullest(self, outing: Outing, limit: Units, best: Window? = none)
   if best is some(window) and (window.used, @ends.first) >= (@most, window.end) { return best }
   if @ends.first == @ends.last { return Window { end: @ends.first, used: @most } }
 
+  var halves = if @halves.is_empty() { @split() } else { replace(edit @halves, []) }
+  fuller = if halves[0].most >= halves[1].most { 0 } else { 1 }
+  so_far = halves[fuller].fullest(outing, limit, best)
+  found = halves[1 - fuller].fullest(outing, limit, so_far)
+  @most = max(halves[0].most, halves[1].most)
+
+  // With no outings to go through, they're quick to make again, and there could be millions.
+  if not @varying.is_empty() { @halves = halves }
+  found
+}
+
+fn Windows.split(self) -> List<Windows> {
+  require @ends.first < @ends.last
+  claim @splits_into(result)
+
   middle = @ends.first + (@ends.last - @ends.first) / 2
-  early = @within(Span { first: @ends.first, last: middle })
-  late = @within(Span { first: middle + 1, last: @ends.last })
-  if early.most >= late.most {
-    late.fullest(outing, limit, early.fullest(outing, limit, best))
-  } else {
-    early.fullest(outing, limit, late.fullest(outing, limit, best))
-  }
+  [
+    @within(Span { first: @ends.first, last: middle }),
+    @within(Span { first: middle + 1, last: @ends.last }),
+  ]
 }
 
 // Fewer windows have fewer outings that vary, so a long history is soon down to one number.
