@@ -119,6 +119,24 @@ for count in range(12):
     loans_before_promises(f"loans before promises, {count}")
 
 
+def refusals(title, limit, window_days, booked, outing, min_days, count):
+    part = {"name": "lever", "allowances": [allowance("turns", limit, window_days)]}
+    machine = {"name": "A", "kind": "original", "parts": [part], "booked": booked}
+    request = {"rank": 1, "purpose": "research", "machine": "A", "outing": outing}
+    request.update(min_days=min_days, min_turns_per_day=outing["turns_per_day"])
+    decisions = run(title, [machine], [{"id": f"r{i}", **request} for i in range(count)])
+    assert verdicts(decisions) == {"refused": count}
+
+
+def turning(first, days, turns_per_day):
+    return {"dates": span(first, days), "turns_per_day": turns_per_day}
+
+
+# One loan leaves the windows just as fast as another enters them, so they all tie for the fullest.
+loans = [turning(0, 400_000, 40), turning(400_001, 400_000, 40)]
+refusals("a break between long loans", 40 * 365_000, 365_000, loans, turning(400_000, 1, 50), 1, 1000)
+
+
 def outings(decisions):
     return [(each["verdict"], each.get("outing")) for each in decisions]
 

@@ -21,7 +21,7 @@ pub spec fn risks_fading(outing: Outing, machine: Machine) -> Bool {
   }
 }
 
-spec fn daily_wear(outing: Outing, measure: Measure) -> Int {
+pub spec fn daily_wear(outing: Outing, measure: Measure) -> Int {
   match measure {
     :turns => outing.turns_per_day
     :light => outing.lux_hours_per_day

@@ -11,7 +11,10 @@ pub type Windows {
   pub readonly measure: Measure,
   pub readonly days: WindowDays,
   pub readonly ends: Span,
-  steady: i128,                // The wear of the outings that put the same into every window.
+  // Most outings change by the same amount from each window to the next, if they change at all.
+  // They put `base` into the first window, and `step` more into each one after it.
+  base: i128 = 0,
+  step: i128 = 0,
   varying: List<Outing>,       // The rest of the outings.
   halves: List<Windows> = [],  // The early and the late half, once a search has needed them.
   most: i128,                  // No window holds more than this.
@@ -24,7 +27,7 @@ pub type Windows {
 pub data Window { end: DayNumber, used: i128 }
 
 pub spec fn Windows.used(self, end: Int) -> Int {
-  @steady + wear_of(@varying, @measure, end - @days + 1, end)
+  @base + @step * (end - @ends.first) + wear_of(@varying, @measure, end - @days + 1, end)
 }
 
 spec fn Windows.splits_into(self, halves: [Windows]) -> Bool {
@@ -62,17 +65,11 @@ pub fn Windows.new(others: [Outing], part: Part, allowance: Allowance, ends: Spa
   }
 
   from = ends.first - allowance.window_days + 1
-  varying =
-    others.filter(other => other.dates.touches(from, ends.last) and part.goes_with(other.takes))
+  varying = others.filter(
+    other => part.goes_with(other.takes) and other.wear(allowance.measure, from, ends.last) > 0
+  )
   most = tally(varying, allowance.measure, from, ends.last)
-  Windows {
-    measure: allowance.measure,
-    days: allowance.window_days,
-    ends,
-    steady: 0,
-    varying,
-    most,
-  }
+  Windows { measure: allowance.measure, days: allowance.window_days, ends, varying, most }
 }
 
 // Of the windows that the outing would take beyond `limit`, finds the one in which other outings
@@ -118,29 +115,71 @@ fn Windows.split(self) -> List<Windows> {
   ]
 }
 
-// Fewer windows have fewer outings that vary, so a long history is soon down to one number.
+// Fewer windows have fewer outings that vary, so a long history is soon down to two numbers.
 fn Windows.within(self, ends: Span) -> Windows {
   claim result.measure == @measure and result.days == @days and result.ends == ends
   claim every end in ends.first..=ends.last { result.used(end) == @used(end) }
 
   from = ends.first - @days + 1
-  var steady = @steady, varying = List<Outing>()
+  var base = @base + @step * (ends.first - @ends.first), step = @step, varying = List<Outing>()
   for at, outing in @varying {
     invariant every end in ends.first..=ends.last {
-      steady + wear_of(varying, @measure, end - @days + 1, end)
-        == @steady + wear_of(@varying[..at], @measure, end - @days + 1, end)
+      base + step * (end - ends.first) + wear_of(varying, @measure, end - @days + 1, end)
+        == @base
+          + @step * (end - @ends.first)
+          + wear_of(@varying[..at], @measure, end - @days + 1, end)
     }
 
-    in_all = outing.wear(@measure, ends.last - @days + 1, ends.first)
-    if in_all == outing.wear(@measure, from, ends.last) {
-      steady += in_all
-    } else {
+    if is_crossed(outing.dates.first, ends, @days) or is_crossed(outing.dates.last, ends, @days) {
       varying.push(outing)
+    } else {
+      first = outing.wear(@measure, from, ends.first)
+      change = outing.wear(@measure, from + 1, ends.first + 1) - first
+      prove every end in ends.first..=ends.last {
+        rules.wear_between(outing, @measure, end - @days + 1, end)
+          == first + change * (end - ends.first)
+      } by {
+        changes_evenly(outing, @measure, ends, @days, end)
+      }
+
+      base += first
+      step += change
     }
   }
 
-  most = steady + tally(varying, @measure, from, ends.last)
-  Windows { measure: @measure, days: @days, ends, steady, varying, most }
+  most = base + max(step, 0) * (ends.last - ends.first) + tally(varying, @measure, from, ends.last)
+  Windows { measure: @measure, days: @days, ends, base, step, varying, most }
+}
+
+// Whether the day is in some of the windows, but not in all.
+fn is_crossed(day: DayNumber, ends: Span, days: WindowDays) -> Bool {
+  ends.first < day <= ends.last or ends.first < day + days <= ends.last
+}
+
+// If the windows' edges cross neither of its ends, an outing has a day more in each window than in
+// the one before, or a day fewer, or just as many.
+proof fn changes_evenly(outing: Outing, measure: Measure, ends: Span, days: WindowDays, end: Int) {
+  spec first = rules.wear_between(outing, measure, ends.first - days + 1, ends.first)
+  spec second = rules.wear_between(outing, measure, ends.first - days + 2, ends.first + 1)
+  spec later = rules.wear_between(outing, measure, end - days + 1, end)
+
+  require not is_crossed(outing.dates.first, ends, days),
+    not is_crossed(outing.dates.last, ends, days)
+  require ends.first <= end <= ends.last
+
+  claim later == first + (second - first) * (end - ends.first)
+
+  if end == ends.first or measure == :travel { return }
+  spec daily = rules.daily_wear(outing, measure)
+  spec is_entering = outing.dates.first <= ends.first < outing.dates.last
+  spec is_leaving = outing.dates.first + days <= ends.first < outing.dates.last + days
+  if is_entering == is_leaving {
+    prove second == first and later == first
+  } else if is_entering {
+    prove second == first + daily and later == first + daily * (end - ends.first)
+  } else {
+    prove second == first - daily and later == first - daily * (end - ends.first)
+  }
 }
 
 fn tally(outings: [Outing], measure: Measure, from: Int, to: Int) -> i128 {
