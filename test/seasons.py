@@ -136,6 +136,10 @@ def turning(first, days, turns_per_day):
 loans = [turning(0, 400_000, 40), turning(400_001, 400_000, 40)]
 refusals("a break between long loans", 40 * 365_000, 365_000, loans, turning(400_000, 1, 50), 1, 1000)
 
+# The fullest window that this loan would overdraw has room once it's a day shorter, and so on.
+lighter = [turning(36_500, 36_500, 10)]
+refusals("a loan before a lighter one", 400_000, 36_500, lighter, turning(0, 36_500, 40), 20_000, 1000)
+
 
 def outings(decisions):
     return [(each["verdict"], each.get("outing")) for each in decisions]

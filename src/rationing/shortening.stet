@@ -60,8 +60,8 @@ pub fn best_from(edit outlook: Outlook, request: Request, first: DayNumber) -> O
   best
 }
 
-// Halving won't do here. A longer outing may fit where a shorter one doesn't, because its way out
-// and its way back no longer share a window.
+// Halving alone won't do here. A longer outing may fit where a shorter one doesn't, because its way
+// out and its way back no longer share a window.
 fn longest_fit(
   edit outlook: Outlook,
   request: Request,
@@ -82,7 +82,7 @@ fn longest_fit(
     }
   }
 
-  var latest: Obstacle? = none
+  var latest: Obstacle? = none, low = request.min_days
   for days in reverse request.min_days..request.outing.dates.days() + 1 {
     invariant if latest is some(obstacle) { outlook.ledger.is_true(obstacle, request.outing) }
     invariant every other: Outing {
@@ -96,8 +96,20 @@ fn longest_fit(
 
     // One obstacle tends to rule out many lengths, and is far quicker to ask than the ledger.
     if latest is some(obstacle) and obstacle.blocks(outing) { continue }
-    latest = outlook.obstacle(outing)
-    if latest is none { return outing }
+    obstacle = outlook.obstacle(outing) else return outing
+    latest = obstacle
+
+    // The fullest window may be overdrawn by a hair, and the next fullest too. So this also looks
+    // halfway down to `low`, for an obstacle that rules out all the lengths between.
+    if days <= low { continue }
+    middle = low + (days - low) / 2
+    shorter = request.cut_to(first, middle, turns_per_day)
+    if obstacle.blocks(shorter) { continue }
+    if outlook.obstacle(shorter) is some(other) and other.blocks(outing) {
+      latest = other
+    } else {
+      low = middle + 1
+    }
   }
 
   none
