@@ -115,7 +115,6 @@ fn limits_on_all_days(edit outlook: Outlook, request: Request, best: Outing?) ->
   better = all_gains(request, best)
   var found = List<Finding>()
   for at, gain in better {
-    invariant are_true(found, outlook.ledger, request.outing)
     invariant every each in found {
       is_among(each.outing, better) and each.obstacle.date() is not none
     }

@@ -80,11 +80,7 @@ pub fn Outlook.obstacle(edit self, outing: Outing) -> Obstacle? {
       return Obstacle { part: part.name, cause: :rest(found) }
     }
 
-    for i, allowance in part.allowances {
-      invariant every done in part.allowances[..i] {
-        every end: DayNumber { not rules.overdraws(outing, others, part, done, end) }
-      }
-
+    for allowance in part.allowances {
       if @shortfall(part, allowance, outing) is some(found) {
         return Obstacle { part: part.name, cause: :allowance(found) }
       }

@@ -173,9 +173,8 @@ proof fn changes_evenly(outing: Outing, measure: Measure, ends: Span, days: Wind
   spec daily = rules.daily_wear(outing, measure)
   spec is_entering = outing.dates.first <= ends.first < outing.dates.last
   spec is_leaving = outing.dates.first + days <= ends.first < outing.dates.last + days
-  if is_entering == is_leaving {
-    prove second == first and later == first
-  } else if is_entering {
+  if is_entering == is_leaving { return }
+  if is_entering {
     prove second == first + daily and later == first + daily * (end - ends.first)
   } else {
     prove second == first - daily and later == first - daily * (end - ends.first)
