@@ -30,7 +30,7 @@ def allowance(measure, limit, window_days):
     return {"measure": measure, "limit": limit, "window_days": window_days}
 
 
-def run(title, machines, requests):
+def run(title, machines, requests, timeout=10):
     source = json.dumps({"machines": machines, "requests": requests}).encode()
     began = time.monotonic()
     output = subprocess.run(
@@ -38,7 +38,7 @@ def run(title, machines, requests):
         input=source,
         stdout=subprocess.PIPE,
         check=True,
-        timeout=10,
+        timeout=timeout,
     ).stdout
     decisions = json.loads(output)
     print(f"{title}: {time.monotonic() - began:.1f} s, {verdicts(decisions)}")
@@ -145,7 +145,7 @@ def outings(decisions):
     return [(each["verdict"], each.get("outing")) for each in decisions]
 
 
-def school_visits(title, parts, booked, turns=80):
+def school_visits(title, parts, booked, turns=80, timeout=10):
     """200 schools can each come on any day of 2027. The order of the parts changes no outing."""
     school = {
         "rank": 1,
@@ -156,8 +156,9 @@ def school_visits(title, parts, booked, turns=80):
     }
     requests = [{"id": f"s{i}", **school} for i in range(200)]
     machine = {"name": "A", "kind": "original", "parts": parts, "booked": booked}
-    decisions = run(title, [machine], requests)
-    turned = run(f"{title}, last part first", [{**machine, "parts": parts[-1:] + parts[:-1]}], requests)
+    decisions = run(title, [machine], requests, timeout)
+    machine["parts"] = parts[-1:] + parts[:-1]
+    turned = run(f"{title}, last part first", [machine], requests, timeout)
     assert outings(turned) == outings(decisions)
     return decisions
 
@@ -193,9 +194,12 @@ def nearly_spent_parts(title):
     for i in range(rng.randrange(10, 30)):
         days = years * 365 + i
         shows = days // gap + 1 + room
-        allowances = [allowance(measure, shows * SHOW[field], days) for measure, field in DAILY.items()]
-        parts.append({"name": f"p{i}", "rest_days": rng.choice([0, gap // 7]), "allowances": allowances})
-    decisions = school_visits(title, parts + [LEVER], booked, turns=rng.choice([80, 8000]))
+        allowances = [allowance(name, shows * SHOW[field], days) for name, field in DAILY.items()]
+        rest_days = rng.choice([0, gap // 7])
+        parts.append({"name": f"p{i}", "rest_days": rest_days, "allowances": allowances})
+
+    # The largest of these takes about 4 seconds, so it needs more leeway on a busy machine.
+    decisions = school_visits(title, parts + [LEVER], booked, rng.choice([80, 8000]), timeout=30)
     assert verdicts(decisions)["shortened"] >= 20
 
 

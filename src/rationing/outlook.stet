@@ -142,12 +142,9 @@ fn Outlook.shortfall(edit self, part: Part, allowance: Allowance, outing: Outing
 
   // A window that ends after the calendar holds nothing that the calendar's last one doesn't.
   last = min(@dates.last + allowance.window_days - 1, last_day_of_calendar)
+  ends = Span { first: @dates.first, last }
   meter = Meter { is_paper: part.is_paper, measure: allowance.measure, days: allowance.window_days }
-  edit windows = @tallied.get_or_insert_by(meter, () => Windows(@near, part, allowance, Span {
-    first: @dates.first,
-    last,
-  }))
-
+  edit windows = @tallied.get_or_insert_by(meter, () => Windows(@near, part, allowance, ends))
   window = try windows.fullest(outing, allowance.limit)
   Shortfall { allowance, window_end: window.end, used: window.used }
 }

@@ -52,7 +52,7 @@ pub spec fn Windows.is_overdrawn(self, end: Int, outing: Outing, limit: Units) -
 }
 
 // `best` has more in it than `used`, or as much and it ends no later.
-pub spec fn is_as_full(best: Window?, used: Int, end: Int) -> Bool {
+pub spec fn holds_its_lead(best: Window?, used: Int, end: Int) -> Bool {
   best is some(window) and (window.used > used or (window.used == used and window.end <= end))
 }
 
@@ -80,9 +80,9 @@ pub fn Windows.fullest(edit self, outing: Outing, limit: Units, best: Window? = 
     or (result is some(found)
       and found.used == @used(found.end)
       and @is_overdrawn(found.end, outing, limit))
-  claim if best is some(window) { is_as_full(result, window.used, window.end) }
+  claim if best is some(window) { holds_its_lead(result, window.used, window.end) }
   claim every end in @ends.first..=@ends.last {
-    if @is_overdrawn(end, outing, limit) { is_as_full(result, @used(end), end) }
+    if @is_overdrawn(end, outing, limit) { holds_its_lead(result, @used(end), end) }
   }
 
   decreases @ends.last - @ends.first
