@@ -165,21 +165,24 @@ accepted with no warning.
   proofs say nothing of time or memory.
 
 **Only tested**
-- Which limits are named when several would do, their order, and that a request leaves the limits of
-  the decisions above it as they were. Whole decisions, limits and all, are compared with a
-  day-by-day model on random museums, in one call and over several.
+- Which limits are named when several would do, and so which outing a window is the fullest for,
+  their order, and that a request leaves the limits of the decisions above it as they were. Whole
+  decisions, limits and all, are compared with a day-by-day model on random museums, in one call and
+  over several.
 - That a limit keeps its date if it's the only one for its allowance to say "other outings use 0", or
   if the request can't move.
 - For a request that can't move, that no limit is to spare among those that stop more days, among
   those that stop more turns, or among those of a refusal.
-- Which mistake is reported, such as which booking or which repeated substitute it names.
+- Which mistake is reported, such as which booking, repeated substitute or unlit part it names.
 - That a refusal goes through each substitute only once.
 - That all the grants of several calls can be booked together, and then count as they did before.
 - The command: reading the JSON and its dates, printing the decisions, and its messages and exit
   codes. The ranges of numbers, and the rules within one part, outing or request, such as those for
   `may_start`, are checked at run time as each is read.
 - Speed. test/large.py runs 10,000 requests on 200 machines with 27 years of history, which takes
-  about 2 seconds, and audits the grants of 20 of them. It does the same for 1,000 requests with 90
-  first days each, which takes a little less. Each request looks at all of its machine's
-  outings, so twice the requests for one machine can take four times as long.
+  about a second, and audits the grants of 20 of them. It does the same for 1,000 requests with 90
+  first days each, which takes less. test/seasons.py times seasons whose allowances are nearly spent.
+  Most take under a second, but 200 requests that can move take about 4 if the machine has some 80
+  long allowances, no two with the same measure and window. Each request looks at all of its
+  machine's outings, so twice the requests for one machine can take four times as long.
 - That another project can add the library and call it (test/package.sh).
