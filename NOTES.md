@@ -7,11 +7,15 @@ None.
 1. No grant takes any part or paper beyond an allowance in any rolling window, counting past use,
    earlier promises and the other grants.
 2. No part is promised for two outings at once, or without its rest before and after.
-3. A request that requires the original is never given a replica.
-4. Nobody is given more than they asked for, or less than they said they could use.
-5. Nobody is cut short or turned away unless a limit calls for it, and they're told which part set
-   that limit. The limits that are named rule out all that they'd rather have had from that machine,
-   from every allowed first day. A machine that moves an outing has to account for that too.
+3. A request that requires the original is never given a replica, and a request for a replica is
+   never given an original.
+4. Nobody is given more days or turns than they asked for, less than they said they could use, or a
+   first day that they didn't allow. The first day changes only for a gain: no nearer allowed day on
+   that machine would give as much.
+5. Nobody is moved, cut short or turned away unless a limit calls for it, and they're told which part
+   set that limit. The limits that are named rule out all that they'd rather have had from that
+   machine, from every allowed first day. A request is refused only if nothing of use fits on its
+   machine or on any suitable substitute.
 6. Within one call of `allocate`, or one run of the command, a request never loses anything to one
    that's ranked below it: adding or removing a request leaves each decision above it as it was.
    What an earlier call granted is a promise, which a later request can't take whatever its rank.
@@ -19,17 +23,10 @@ None.
 8. Every booking that's accepted is charged to at least one part.
 9. Any outing that's given can be copied into the `booked` list of the machine that was given, and is
    accepted there.
-10. An outing begins on a day that its request allows, and never has more days than were asked. Its
-    first day changes only for a gain: no nearer allowed day on that machine would give as much.
-    Rules 1 and 2 hold on the dates that are given.
-11. A request is refused only if nothing of use fits, from any allowed first day, on its machine or
-    on any substitute that would do.
-12. No decision gives the same limit twice. If the request can move, no limit is to spare.
-13. A request that can move never gets two limits for one allowance that both say that other outings
-    use 0.
-14. A limit with no date names a real allowance of that part, with its true figures.
-15. No exhibition is given a part that has an allowance of light without being charged some light.
-16. A request for a replica is never given an original.
+10. No decision gives the same limit twice. If the request can move, no limit is to spare, and no two
+    for one allowance both say that other outings use 0.
+11. A limit with no date names a real allowance of that part, with its true figures.
+12. No exhibition is given a part that has an allowance of light without being charged some light.
 
 ## Other rules
 - A sister counts as an original, and `this_machine` rules sisters out.
@@ -38,14 +35,13 @@ None.
 - A request *can move* if its `may_start` has more than one day. Any other keeps its first day, so a
   machine that's still resting on that day isn't offered.
 - `may_start` limits only the first day. The outing may end after it, and after the dates asked.
-- No request is moved to make room for one that's decided later.
 - Travel counts on an outing's first day for the way out, and on its last for the way back.
 - What's booked is taken as a fact, even if it overlaps or is beyond an allowance. A window that's
   already overdrawn stops only the outings that would add to it.
 - There's no "today". A request for past dates is decided like any other.
 - A machine's own substitutes are tried, but not their substitutes.
 - A substitute that one machine lists twice is a mistake. Of several, the one whose second mention
-  comes first is named. Machines may share a substitute, and sisters may list each other.
+  comes first is named.
 - A substitute is charged the same wear as was asked, including the travel, and brings its own
   papers if it has any. One that has none isn't offered for a request that takes only papers.
 - To turn a proposal down, decide the requests again without that one, or with a stricter `requires`.
