@@ -3,8 +3,7 @@ import tasks
 import server/scenarios { CommandResult, run_command, start_command }
 import ./rationing/machine { Name, Part }
 import ./rationing/outing { Outing, Takes }
-import ./rationing/samples { asking, limited, original }
-import ./rationing/span { Span }
+import ./rationing/samples { asking, exhibition, limited, lit, movable, on, original, thomas }
 
 const museum: Str = embed "../examples/museum.json"
 const museum_report: Str = embed "../examples/museum.txt"
@@ -92,20 +91,16 @@ fn run_with(machines: [Machine], requests: [Request], args: Str = "-") -> Comman
   run_command(args, input: json.encode(Input { machines, requests }))
 }
 
-fn outing_on(dates: Str, takes: Takes = :everything) -> Outing {
-  Outing { dates: Span.read(dates) else panic("those are dates"), takes }
-}
-
 const unmarked_manual = limited("manual", :light, 12000, 365)
 const letter = Part { name: "letter", is_paper: true }
 
 // A showing in November has used 12000 lux-hours, and a spring show asks for as many again.
 fn run_spring_show(papers: [Part], november_takes: Takes, args: Str = "-") -> CommandResult {
-  november = Outing { ..outing_on("2026-11-01/2026-11-30", november_takes), lux_hours_per_day: 400 }
-  spring = Outing { ..outing_on("2027-03-01/2027-03-30"), lux_hours_per_day: 400 }
-  thomas = original("Thomas 1850", [Part { name: "case" }] + papers, [november])
-  show = Request { ..asking("Thomas 1850", spring), id: "spring show", purpose: :exhibition }
-  run_with([thomas], [show], args)
+  november = Outing { ..lit("2026-11-01/2026-11-30", 400), takes: november_takes }
+  spring = lit("2027-03-01/2027-03-30", 400)
+  machine = original("Thomas 1850", [Part { name: "case" }] + papers, [november])
+  show = Request { ..exhibition("Thomas 1850", spring), id: "spring show" }
+  run_with([machine], [show], args)
 }
 
 test "a booking of papers is a mistake if no part is marked as one" with scenarios {
@@ -134,21 +129,21 @@ test "a booking that takes the manual uses up its light" with scenarios {
 }
 
 test "a booking of missing papers is a mistake even with no wear and no request" with scenarios {
-  thomas = original(
+  machine = original(
     "Thomas 1850",
     [Part { name: "case" }, unmarked_manual],
     [
-      outing_on("2026-01-05", :machine),
-      outing_on("2028-06-01", :papers),
-      outing_on("2026-02-02", :papers),
+      on("2026-01-05", takes: :machine),
+      on("2028-06-01", takes: :papers),
+      on("2026-02-02", takes: :papers),
     ],
   )
   sister = original("Thomas 1865", [Part { name: "case" }, letter])
   mistake =
     rejection("machine Thomas 1850 has a booking of papers on 2028-06-01, but has no papers")
   with_tool(() => {
-    expect run_with([thomas], []) == mistake
-    expect run_with([Machine { ..thomas, substitutes: [sister.name] }, sister], []) == mistake
+    expect run_with([machine], []) == mistake
+    expect run_with([Machine { ..machine, substitutes: [sister.name] }, sister], []) == mistake
   })
 }
 
@@ -168,7 +163,7 @@ test "a booking of papers is charged only to the parts that are marked" with sce
 
 // Thomas 1850 has no turns to give, its replica is out that day, and Thomas 1865 is free.
 fn run_gala(substitutes: [Name], sisters_substitutes: [Name] = []) -> CommandResult {
-  day = outing_on("2027-01-01")
+  day = on("2027-01-01")
   machines: List<Machine> = [
     Machine { ..original("Thomas 1850", [limited("gear", :turns, 0, 1)]), substitutes },
     Machine { ..original("Thomas replica", [Part { name: "body" }], [day]), kind: :replica },
@@ -212,17 +207,9 @@ test "machines may share a substitute, and sisters may list each other" with sce
   })
 }
 
-const lever = Part { ..limited("lever", :turns, 500, 365), rest_days: 14 }
-
-fn thomas_1850(take booked: List<Outing>) -> Machine { original("Thomas 1850", [lever], booked) }
-
-fn turning(dates: Str, turns_per_day: u16) -> Outing {
-  Outing { ..outing_on(dates), turns_per_day }
-}
-
 test "a limit that stops both more days and more turns is given once" with scenarios {
-  machines: List<Machine> = [thomas_1850([turning("2027-06-01", 450)])]
-  requests: List<Request> = [asking("Thomas 1850", turning("2027-01-10/2027-01-11", 60))]
+  machines: List<Machine> = [thomas([on("2027-06-01", 450)])]
+  requests: List<Request> = [asking("Thomas 1850", on("2027-01-10/2027-01-11", 60))]
   var collection = Collection(machines)
   expect collection.allocate(requests)[0].limits.size == 1
   with_tool(() => {
@@ -237,30 +224,23 @@ test "a limit that stops both more days and more turns is given once" with scena
   })
 }
 
-fn show(outing: Outing, may_start: Str) -> Request {
-  Request {
-    ..asking("Thomas 1850", outing),
-    purpose: :exhibition,
-    may_start: outing_on(may_start).dates,
-  }
-}
-
 test "a may_start of just the first day is the same as none" with scenarios {
-  thomas = thomas_1850([outing_on("2027-02-15")])
-  request = show(outing_on("2027-03-01/2027-08-31"), "2027-03-01")
+  machine = thomas([on("2027-02-15")])
+  request = movable(on("2027-03-01/2027-08-31"), "2027-03-01", :exhibition)
   with_tool(() => {
-    expect run_with([thomas], [each(request, Request { ..request, may_start: none })]).stdout == """
-      show (exhibition, rank 1): refused
-        asked: Thomas 1850, 2027-03-01/2027-08-31 (184 days)
-        limit: lever of Thomas 1850 is out on 2027-02-15, and rests 14 days between outings
+    expect run_with([machine], [each(request, Request { ..request, may_start: none })]).stdout
+      == """
+        show (exhibition, rank 1): refused
+          asked: Thomas 1850, 2027-03-01/2027-08-31 (184 days)
+          limit: lever of Thomas 1850 is out on 2027-02-15, and rests 14 days between outings
 
-      """
+        """
   })
 }
 
 // A Request can't hold a mistaken may_start, so this writes it into the JSON.
 fn run_may_start(dates: Str, may_start: Str) -> CommandResult {
-  input = Input { machines: [thomas_1850([])], requests: [asking("Thomas 1850", outing_on(dates))] }
+  input = Input { machines: [thomas([])], requests: [asking("Thomas 1850", on(dates))] }
   run_command(
     "-",
     input: json.encode(input).replace(`"rank"`, "\"may_start\":\"{may_start}\",\"rank\""),
@@ -289,22 +269,22 @@ test "a may_start has the first day, at most 366 days, and room for the whole ou
 }
 
 test "an exhibition moves past the rest that follows a booking" with scenarios {
-  request = show(outing_on("2027-03-01/2027-08-31"), "2027-03-01/2027-03-31")
-  thomas = thomas_1850([outing_on("2027-02-15")])
+  request = movable(on("2027-03-01/2027-08-31"), "2027-03-01/2027-03-31", :exhibition)
+  machine = thomas([on("2027-02-15")])
   with_tool(() => {
-    expect run_with([thomas], [request]).stdout == """
+    expect run_with([machine], [request]).stdout == """
       show (exhibition, rank 1): moved
         asked: Thomas 1850, 2027-03-01/2027-08-31 (184 days), may start 2027-03-01/2027-03-31
         given: Thomas 1850, 2027-03-02/2027-09-01 (184 days)
         limit: lever of Thomas 1850 is out on 2027-02-15, and rests 14 days between outings
 
       """
-    expect run_with([thomas_1850([])], [request]).stdout == """
+    expect run_with([thomas([])], [request]).stdout == """
       show (exhibition, rank 1): granted
         given: Thomas 1850, 2027-03-01/2027-08-31 (184 days)
 
       """
-    printed = json.parse(run_with([thomas], [request], "--json -").stdout)
+    printed = json.parse(run_with([machine], [request], "--json -").stdout)
     expect printed.root().item(0).at("verdict").text() == "moved"
     expect printed.root().item(0).at("outing").at("dates").text() == "2027-03-02/2027-09-01"
   })

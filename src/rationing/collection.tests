@@ -1,7 +1,7 @@
 import ./machine { Part }
 import ./outing { Outing }
 import ./request { Requirement }
-import ./samples { answers, asking, cranked, limited, on, original, visit }
+import ./samples { answers, asking, cranked, exhibition, limited, lit, on, original, visit }
 
 const mill = original("mill", [limited("gear", :turns, 100, 365)])
 
@@ -171,10 +171,6 @@ const with_manual = original("A", [Part { name: "case" }, manual])
 const no_manual = Machine { ..original("B", [Part { name: "case" }]), substitutes: ["A"] }
 const unlit = on("2027-03-01/2027-08-31")
 
-fn exhibition(machine: Str, outing: Outing) -> Request {
-  Request { ..asking(machine, outing), purpose: :exhibition }
-}
-
 // The verdict, or else the mistake.
 fn outcome(request: Request) -> Text {
   answers([with_manual, no_manual], [request])[0] catch mistake { "{mistake}" }
@@ -256,8 +252,6 @@ test "a refusal names the fullest window, so the room that it shows is there" {
   ]
   expect answers([machine], [asking("A", on("2027-06-06", 10))])[0] == "show granted"
 }
-
-fn lit(dates: Str, lux_hours_per_day: u16) -> Outing { Outing { ..on(dates), lux_hours_per_day } }
 
 test "a show is told of the fullest window, whatever the least that it could use" {
   booked: List<Outing> = [lit("2026-11-01/2026-11-15", 400), lit("2027-09-01/2027-09-10", 300)]

@@ -2,15 +2,7 @@ import json
 import ../report
 import ./collection { Collection }
 import ./machine { Allowance, Machine, Part }
-import ./samples { answers, asking, limited, on, original }
-
-fn show(outing: Outing, may_start: Str) -> Request {
-  Request { ..asking("Thomas 1850", outing), may_start: on(may_start).dates }
-}
-
-fn thomas(take booked: List<Outing>) -> Machine {
-  original("Thomas 1850", [Part { ..limited("lever", :turns, 500, 365), rest_days: 14 }], booked)
-}
+import ./samples { answers, asking, handled, limited, movable, on, original, thomas }
 
 const replica = Machine { name: "Thomas replica", kind: :replica, parts: [Part { name: "body" }] }
 const sister = original("Thomas 1865", [Part { name: "drum" }])
@@ -25,20 +17,20 @@ fn year_to_june_9(used: Int) -> Text {
 
 test "an outing moves to the nearest first day, and of two to the earlier" {
   (asked, given) = each(("2027-06-15", "2027-05-31"), ("2027-06-16", "2027-06-30"))
-  expect answers([thomas([on("2027-06-15")])], [show(on(asked), "2027-05-01/2027-07-31")])
+  expect answers([thomas([on("2027-06-15")])], [movable(on(asked), "2027-05-01/2027-07-31")])
     == ["show moved", "given: Thomas 1850, {given} (1 day)", rests_around("2027-06-15")]
 }
 
 test "more days count for more than a nearer first day" {
   machine = thomas([on("2027-03-01"), on("2027-04-20")])
   month = on("2027-03-10/2027-04-08")
-  expect answers([machine], [show(month, "2027-03-10/2027-05-04")]) == [
+  expect answers([machine], [movable(month, "2027-03-10/2027-05-04")]) == [
     "show shortened",
     "given: Thomas 1850, 2027-03-16/2027-04-05 (21 days)",
     rests_around("2027-03-01"),
     rests_around("2027-04-20"),
   ]
-  expect answers([machine], [show(month, "2027-03-10/2027-05-05")]) == [
+  expect answers([machine], [movable(month, "2027-03-10/2027-05-05")]) == [
     "show moved",
     "given: Thomas 1850, 2027-05-05/2027-06-03 (30 days)",
     rests_around("2027-04-20"),
@@ -47,9 +39,9 @@ test "more days count for more than a nearer first day" {
 
 test "an outing waits for its turns, and stays put if waiting gains nothing" {
   machine = Machine { ..thomas([on("2026-06-10", 450)]), substitutes: [replica.name] }
-  expect answers([machine, replica], [show(on("2027-06-01", 80), "2027-06-01/2027-06-30")])
+  expect answers([machine, replica], [movable(on("2027-06-01", 80), "2027-06-01/2027-06-30")])
     == ["show moved", "given: Thomas 1850, 2027-06-10 (1 day), 80 turns a day", year_to_june_9(450)]
-  expect answers([machine, replica], [show(on("2027-06-01", 80), "2027-06-01/2027-06-09")]) == [
+  expect answers([machine, replica], [movable(on("2027-06-01", 80), "2027-06-01/2027-06-09")]) == [
     "show shortened",
     "given: Thomas 1850, 2027-06-01 (1 day), 50 turns a day",
     year_to_june_9(450),
@@ -62,7 +54,7 @@ test "a substitute that has to move comes before a later one that needn't, and s
     Machine { ..replica, booked: [on("2027-06-01/2027-06-03")] },
     sister,
   ]
-  request = show(on("2027-06-01", 80), "2027-06-01/2027-06-09")
+  request = movable(on("2027-06-01", 80), "2027-06-01/2027-06-09")
   expect answers(machines, [request]) == [
     "show substituted",
     "given: Thomas replica, 2027-06-04 (1 day), 80 turns a day",
@@ -79,7 +71,7 @@ test "a substitute that has to move comes before a later one that needn't, and s
 }
 
 test "a request moves for one that's ranked above it, and not for one below" {
-  flexible = show(on("2027-06-15"), "2027-05-01/2027-07-31")
+  flexible = movable(on("2027-06-15"), "2027-05-01/2027-07-31")
   gala = Request { ..asking("Thomas 1850", on("2027-06-15")), id: "gala", rank: 2 }
   as_asked = "given: Thomas 1850, 2027-06-15 (1 day)"
   expect answers([thomas([])], [flexible, gala])
@@ -96,7 +88,7 @@ test "a request moves for one that's ranked above it, and not for one below" {
 test "travel stops the short loans from every first day, and a booking the long ones" {
   machine = original("Thomas 1850", [limited("case", :travel, 300, 30)], [on("2027-03-25")])
   loan = Outing { ..on("2027-03-01/2027-04-30"), km_each_way: 200 }
-  expect answers([machine], [show(loan, "2027-03-01/2027-03-10")]) == [
+  expect answers([machine], [movable(loan, "2027-03-01/2027-03-10")]) == [
     "show refused",
     "limit: case of Thomas 1850 allows 300 km in the 30 days to 2027-03-24, and other outings use 0",
     "limit: case of Thomas 1850 is out on 2027-03-25",
@@ -106,11 +98,11 @@ test "travel stops the short loans from every first day, and a booking the long 
 test "an outing can move to either end of the calendar" {
   expect answers(
     [thomas([on("9999-12-07")])],
-    [show(on("9999-12-01/9999-12-10"), "9999-12-01/9999-12-22")],
+    [movable(on("9999-12-01/9999-12-10"), "9999-12-01/9999-12-22")],
   )[1] == "given: Thomas 1850, 9999-12-22/9999-12-31 (10 days)"
   expect answers(
     [thomas([on("0000-01-16")])],
-    [show(on("0000-01-09", 1), "0000-01-01/0000-01-20")],
+    [movable(on("0000-01-09", 1), "0000-01-01/0000-01-20")],
   )[1] == "given: Thomas 1850, 0000-01-01 (1 day), 1 turn a day"
 }
 
@@ -129,11 +121,7 @@ fn delicate(take booked: List<Outing> = []) -> Machine {
 }
 
 fn school(may_start: Str = june) -> Request {
-  Request { ..show(on("2027-06-10", 80), may_start), id: "school" }
-}
-
-fn handled(dates: Str, handling_minutes_per_day: u16) -> Outing {
-  Outing { ..on(dates), handling_minutes_per_day }
+  Request { ..movable(on("2027-06-10", 80), may_start), id: "school" }
 }
 
 test "an allowance that stops two or more first days by itself is said once, with no date" {
@@ -155,7 +143,7 @@ test "an allowance that stops two or more first days by itself is said once, wit
 }
 
 test "a longer window is said once too" {
-  expect answers([delicate()], [show(handled("2027-06-07/2027-06-11", 90), june)]) == [
+  expect answers([delicate()], [movable(handled("2027-06-07/2027-06-11", 90), june)]) == [
     "show shortened",
     "given: Thomas 1850, 2027-06-07/2027-06-09 (3 days), 90 handling minutes a day",
     in_any_week,
@@ -173,7 +161,7 @@ test "a limit with no date stands where the first of its kind stood" {
 
 test "a window that other outings use keeps its date" {
   machine = delicate([handled("2027-05-31", 200)])
-  expect answers([machine], [show(handled("2027-06-01/2027-06-05", 90), june)]) == [
+  expect answers([machine], [movable(handled("2027-06-01/2027-06-05", 90), june)]) == [
     "show shortened",
     "given: Thomas 1850, 2027-06-06/2027-06-08 (3 days), 90 handling minutes a day",
     "limit: lever of Thomas 1850 allows 300 handling minutes in the 7 days to 2027-06-06, and other outings use 200",
@@ -198,7 +186,7 @@ test "a substitute's allowance is said once, whether it's given or not" {
 }
 
 test "an allowance that's named for just one window keeps its date" {
-  request = show(handled("2027-06-07/2027-06-11", 90), "2027-06-07/2027-06-08")
+  request = movable(handled("2027-06-07/2027-06-11", 90), "2027-06-07/2027-06-08")
   expect answers([delicate()], [request]) == [
     "show shortened",
     "given: Thomas 1850, 2027-06-07/2027-06-09 (3 days), 90 handling minutes a day",
@@ -227,7 +215,7 @@ test "travel with no date stops only the short loans, so bookings are still name
   booked: List<Outing> = [on("2027-03-31"), on("2027-04-30")]
   machine = original("Thomas 1850", [limited("case", :travel, 300, 30)], booked)
   loan = Outing { ..on("2027-03-01/2027-04-30"), km_each_way: 200 }
-  expect answers([machine], [show(loan, "2027-03-01/2027-04-10")]) == [
+  expect answers([machine], [movable(loan, "2027-03-01/2027-04-10")]) == [
     "show refused",
     "limit: case of Thomas 1850 allows 300 km in any 30 days",
     "limit: case of Thomas 1850 is out on 2027-03-31",
