@@ -268,6 +268,16 @@ test "a may_start has the first day, at most 366 days, and room for the whole ou
   })
 }
 
+test "of two rules that a may_start breaks, the first is reported" with scenarios {
+  with_tool(() => {
+    expect run_may_start("9999-12-01/9999-12-10", "9998-01-01/9999-11-30") == rejection(
+      `"requests[0]": has a may_start that doesn't include the first day that it asks for`
+    )
+    expect run_may_start("9999-12-01/9999-12-10", "9998-01-01/9999-12-31")
+      == rejection(`"requests[0]": has a may_start that's longer than 366 days`)
+  })
+}
+
 test "an exhibition moves past the rest that follows a booking" with scenarios {
   request = movable(on("2027-03-01/2027-08-31"), "2027-03-01/2027-03-31", :exhibition)
   machine = thomas([on("2027-02-15")])

@@ -1,7 +1,9 @@
 import ./machine { Part }
 import ./outing { Outing }
 import ./request { Requirement }
-import ./samples { answers, asking, cranked, exhibition, limited, lit, on, original, visit }
+import ./samples {
+  answers, asking, cranked, exhibition, limited, lit, on, original, plain, research, visit,
+}
 
 const mill = original("mill", [limited("gear", :turns, 100, 365)])
 
@@ -30,6 +32,16 @@ test "a grant counts in later calls" {
   var museum = Collection([mill])
   _ = museum.allocate([ranked("gala", 9, cranked(9, 9, 100))])
   expect verdicts(museum.allocate([ranked("film", 1, cranked(1, 1, 1))])) == "film refused"
+}
+
+test "a request that's sent again in a later call counts as a new one" {
+  var museum = Collection([plain("A")])
+  june = on("2027-06-01/2027-06-30").dates
+  request = Request { ..research("A", on("2027-06-10")), may_start: june }
+  expect verdicts(museum.allocate([request])) == "study granted"
+  again = museum.allocate([request])
+  expect verdicts(again) == "study moved"
+  expect again[0].grant == Grant { machine: "A", outing: on("2027-06-09") }
 }
 
 test "mistakes in the machines are refused" {
@@ -102,6 +114,38 @@ test "a request that requires an original gets a sister or nothing" {
   expect answer(family(0, 99, 20), :original) == "substituted: sister 20 gear+drum"
   expect answer(family(0, 99, 0), :original) == "refused: nothing gear+drum"
   expect answer(family(0, 99, 99), :this_machine) == "refused: nothing gear"
+}
+
+test "a machine's own substitutes are tried, but not theirs" {
+  day = on("2027-06-10")
+  wanted = Machine { ..plain("A", [day]), substitutes: ["B"] }
+  others: List<Machine> = [Machine { ..plain("B", [day]), substitutes: ["C"] }, plain("C")]
+  is_out = "limit: case of A is out on 2027-06-10"
+  expect answers([wanted] + others, [research("A", day)])
+    == ["study refused", is_out, "limit: case of B is out on 2027-06-10"]
+  expect answers([Machine { ..wanted, substitutes: ["B", "C"] }] + others, [research("A", day)])
+    == ["study substituted", "given: C, 2027-06-10 (1 day)", is_out]
+}
+
+test "a substitute brings its own papers, or none" {
+  day = on("2027-06-10")
+  case = Part { name: "case" }
+  wanted = original("A", [case, Part { name: "manual", is_paper: true }], [day])
+  machines: List<Machine> = [
+    Machine { ..wanted, substitutes: ["B", "C"] },
+    plain("B"),
+    original("C", [case, Part { name: "invoice", is_paper: true }]),
+  ]
+  expect answers(machines, [research("A", day)]) == [
+    "study substituted",
+    "given: B, 2027-06-10 (1 day)",
+    "limit: case of A is out on 2027-06-10",
+  ]
+  expect answers(machines, [research("A", Outing { ..day, takes: :papers })]) == [
+    "study substituted",
+    "given: the papers of C, 2027-06-10 (1 day)",
+    "limit: manual of A is out on 2027-06-10",
+  ]
 }
 
 test "a proposal holds the substitute's allowance" {

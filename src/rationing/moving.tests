@@ -2,7 +2,9 @@ import json
 import ../report
 import ./collection { Collection }
 import ./machine { Allowance, Machine, Part }
-import ./samples { answers, asking, handled, limited, movable, on, original, thomas }
+import ./samples {
+  answers, asking, handled, limited, movable, on, original, plain, research, thomas,
+}
 
 const replica = Machine { name: "Thomas replica", kind: :replica, parts: [Part { name: "body" }] }
 const sister = original("Thomas 1865", [Part { name: "drum" }])
@@ -92,6 +94,17 @@ test "travel stops the short loans from every first day, and a booking the long 
     "show refused",
     "limit: case of Thomas 1850 allows 300 km in the 30 days to 2027-03-24, and other outings use 0",
     "limit: case of Thomas 1850 is out on 2027-03-25",
+  ]
+}
+
+test "there's no today, so only may_start keeps an outing from moving back" {
+  (may_start, given) =
+    each(("2027-01-01/2027-01-31", "2027-01-07"), ("2027-01-08/2027-01-31", "2027-01-21"))
+  request = Request { ..research("A", on("2027-01-10")), may_start: on(may_start).dates }
+  expect answers([plain("A", [on("2027-01-08/2027-01-20")])], [request]) == [
+    "study moved",
+    "given: A, {given} (1 day)",
+    "limit: case of A is out on 2027-01-08/2027-01-20",
   ]
 }
 

@@ -33,6 +33,11 @@ pub fn original(name: Str, take parts: List<Part>, take booked: List<Outing> = [
   Machine { name, kind: :original, parts, booked }
 }
 
+// An original with one part, which has no allowance and needs no rest.
+pub fn plain(name: Str, take booked: List<Outing> = []) -> Machine {
+  original(name, [Part { name: "case" }], booked)
+}
+
 // Its lever allows 500 turns a year, and rests 14 days between outings.
 pub fn thomas(take booked: List<Outing>) -> Machine {
   original("Thomas 1850", [Part { ..limited("lever", :turns, 500, 365), rest_days: 14 }], booked)
@@ -40,6 +45,10 @@ pub fn thomas(take booked: List<Outing>) -> Machine {
 
 pub fn asking(machine: Str, outing: Outing) -> Request {
   Request { id: "show", rank: 1, purpose: :demonstration, machine, outing }
+}
+
+pub fn research(machine: Str, outing: Outing) -> Request {
+  Request { ..asking(machine, outing), id: "study", purpose: :research }
 }
 
 pub fn exhibition(machine: Str, outing: Outing) -> Request {

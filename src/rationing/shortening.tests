@@ -1,5 +1,5 @@
 import ./machine { Part }
-import ./samples { asking, cranked, limited, original, visit }
+import ./samples { answers, asking, cranked, limited, lit, on, original, research, visit }
 
 // The best fit, and the parts that set its limits.
 fn fit(take parts: List<Part>, request: Request) -> (Outing?, List<Text>) {
@@ -34,6 +34,20 @@ test "one part may limit the days, and another the turns" {
   expect fit(parts, asking("mill", cranked(1, 10, 30))) == (cranked(1, 5, 20), ["gear", "crank"])
 }
 
+test "a booking of papers shortens only an outing that takes them" {
+  case = limited("case", :light, 12000, 365)
+  november = Outing { ..lit("2026-11-01/2026-11-20", 400), takes: :papers }
+  machine = original("A", [case, Part { ..case, name: "manual", is_paper: true }], [november])
+  march = lit("2027-03-01/2027-03-30", 400)
+  expect answers([machine], [research("A", march)]) == [
+    "study shortened",
+    "given: A, 2027-03-01/2027-03-10 (10 days), 400 lux-hours a day",
+    "limit: manual of A allows 12000 lux-hours in the 365 days to 2027-03-11, and other outings use 8000",
+  ]
+  expect answers([machine], [research("A", Outing { ..march, takes: :machine })])[0]
+    == "study granted"
+}
+
 test "an outing ends in time to rest before the next" {
   expect fit([Part { name: "case", rest_days: 9 }], asking("mill", visit(480, 600)))
     == (visit(480, 490), ["case"])
@@ -61,6 +75,14 @@ test "a limit isn't named if another rules out all that it does" {
 test "a part that cuts the turns is named, wherever it is in the list" {
   parts: List<Part> = [gear, limited("crank", :turns, 20, 1)]
   expect fit(parts, asking("mill", cranked(1, 10, 30))) == (cranked(1, 5, 20), ["gear", "crank"])
+}
+
+test "a refusal names the first part in the way, though a later one allows less" {
+  machine = original("A", [limited("lever", :turns, 70, 1), limited("gear", :turns, 10, 1)])
+  (turns, limit) = each((u16(80), "lever of A allows 70"), (u16(70), "gear of A allows 10"))
+  request = Request { ..research("A", on("2027-06-10", turns)), min_turns_per_day: turns }
+  expect answers([machine], [request])
+    == ["study refused", "limit: {limit} turns on 2027-06-10, and other outings use 0"]
 }
 
 test "a loan that's refused for a part's rest isn't blamed on travel that it has room for" {
