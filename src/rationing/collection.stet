@@ -3,11 +3,11 @@ import ./decision { Decision, Grant, Limit }
 import ./ledger { Ledger }
 import ./machine { Machine, Name }
 import ./moving
+import ./offers
 import ./outing { Outing }
 import ./outlook { Outlook }
 import ./request { Request }
 import ./rules
-import ./shortening
 import ./span { Span }
 import ./windows
 
@@ -300,13 +300,13 @@ spec fn is_offer_of(decision: Decision, ledger: Ledger, request: Request) -> Boo
   best = decision.grant?.outing
   decision.request == request
     and (decision.grant is none or decision.grant?.machine == ledger.machine.name)
-    and shortening.is_best_fit(best, ledger, request)
+    and offers.is_best_fit(best, ledger, request)
     and (best == request.outing) == decision.limits.is_empty()
     and (best == request.outing or decision.limits.first()?.machine == ledger.machine.name)
     and accounts_for(decision.limits, ledger.machine.name, best, request)
     and every limit in decision.limits {
       limit.machine == ledger.machine.name
-        and shortening.is_real_limit(limit.obstacle, best, ledger, request)
+        and offers.is_real_limit(limit.obstacle, best, ledger, request)
     }
 }
 

@@ -41,8 +41,7 @@ spec fn Collection.machine_due(self, request: Request) -> Name? {
 
 spec fn Collection.is_best_on_its_machine(self, grant: Grant?, request: Request) -> Bool {
   given = grant else return true
-  @ledgers.get(given.machine) is some(ledger)
-    and shortening.is_best_fit(given.outing, ledger, request)
+  @ledgers.get(given.machine) is some(ledger) and offers.is_best_fit(given.outing, ledger, request)
 }
 
 // The grant is the best that fits on the machine that's due, and is none only if no machine is.
@@ -79,7 +78,7 @@ spec fn given_on(machine: Name, decision: Decision) -> Outing? {
 spec fn Collection.is_real(self, limit: Limit, decision: Decision) -> Bool {
   given = given_on(limit.machine, decision)
   @ledgers.get(limit.machine) is some(ledger)
-    and shortening.is_real_limit(limit.obstacle, given, ledger, decision.request)
+    and offers.is_real_limit(limit.obstacle, given, ledger, decision.request)
 }
 
 // The machine's limits rule out everything that the requester would rather have than `given`. So no

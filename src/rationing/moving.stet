@@ -1,8 +1,10 @@
 // Finds the best that one machine can bear from any first day that a request allows, and says why
 // there's nothing better.
 import time { DayNumber }
-import ./gain { Gain, gains, rules_out_all_between }
-import ./ledger { Ledger, Obstacle, true_obstacle_stops }
+import ./finding { Finding, are_true, coverage, covers, covers_from, explains_from, rule_out }
+import ./gain { Gain, gains }
+import ./ledger { Obstacle, true_obstacle_stops }
+import ./offers
 import ./outing { Outing }
 import ./outlook { Outlook }
 import ./request { Request }
@@ -13,7 +15,7 @@ import ./shortening
 // first day, and then the earlier. Returns none if nothing fits that the requester could use.
 pub fn best_fit(edit outlook: Outlook, request: Request) -> Outing? {
   proved require outlook.dates == request.possible_dates()
-  claim shortening.is_best_fit(result, outlook.ledger, request)
+  claim offers.is_best_fit(result, outlook.ledger, request)
 
   // Nobody is moved for nothing: what fits as asked is given, and any nearer day would give less.
   claim if outlook.ledger.fits(request.outing) { result == request.outing }
@@ -56,10 +58,10 @@ pub fn best_fit(edit outlook: Outlook, request: Request) -> Outing? {
 // Says why `best`, which `best_fit` returned, is no better than it is.
 pub fn limits(edit outlook: Outlook, request: Request, best: Outing?) -> List<Obstacle> {
   proved require outlook.dates == request.possible_dates()
-  proved require shortening.is_best_fit(best, outlook.ledger, request)
+  proved require offers.is_best_fit(best, outlook.ledger, request)
   claim result.is_empty() == (best == request.outing)
   claim every obstacle in result {
-    shortening.is_real_limit(obstacle, best, outlook.ledger, request)
+    offers.is_real_limit(obstacle, best, outlook.ledger, request)
   }
 
   claim every other: Outing {
@@ -68,9 +70,9 @@ pub fn limits(edit outlook: Outlook, request: Request, best: Outing?) -> List<Ob
     }
   }
 
-  claim shortening.has_no_repeats(result)
-  claim if request.can_move() { has_none_to_spare(result, best, request) }
-  claim if request.can_move() { has_no_echoes(result) }
+  claim offers.has_no_repeats(result)
+  claim if request.can_move() { offers.has_none_to_spare(result, best, request) }
+  claim if request.can_move() { offers.has_no_echoes(result) }
 
   if request.can_move() {
     limits_on_all_days(edit outlook, request, best)
@@ -79,33 +81,16 @@ pub fn limits(edit outlook: Outlook, request: Request, best: Outing?) -> List<Ob
   }
 }
 
-// Without any one of the obstacles, something that's better than `best` would be left unexplained.
-pub spec fn has_none_to_spare(obstacles: [Obstacle], best: Outing?, request: Request) -> Bool {
-  every at in 0..obstacles.size {
-    any other: Outing {
-      rules.would_rather(other, best, request)
-        and every i, obstacle in obstacles { obstacle.rules_out(other) == (i == at) }
-    }
-  }
-}
-
-// No two are for one allowance of one part, unless one of them says that other outings use some.
-pub spec fn has_no_echoes(obstacles: [Obstacle]) -> Bool {
-  every a in obstacles {
-    every b in obstacles { a == b or not a.is_echo_of(b) }
-  }
-}
-
 // NOTES.md says how this chooses, where several sets would do.
 fn limits_on_all_days(edit outlook: Outlook, request: Request, best: Outing?) -> List<Obstacle> {
   proved require outlook.dates == request.possible_dates()
-  proved require shortening.is_best_fit(best, outlook.ledger, request)
+  proved require offers.is_best_fit(best, outlook.ledger, request)
   claim every obstacle in result {
-    shortening.is_real_limit(obstacle, best, outlook.ledger, request)
+    offers.is_real_limit(obstacle, best, outlook.ledger, request)
   }
 
-  claim has_none_to_spare(result, best, request)
-  claim has_no_echoes(result)
+  claim offers.has_none_to_spare(result, best, request)
+  claim offers.has_no_echoes(result)
   claim every other: Outing {
     if rules.would_rather(other, best, request) {
       any obstacle in result { obstacle.rules_out(other) }
@@ -163,39 +148,6 @@ fn all_gains(request: Request, best: Outing?) -> List<Gain> {
   better
 }
 
-// An obstacle, and the outing that the ledger gave it for.
-data Finding { obstacle: Obstacle, outing: Outing }
-
-spec fn Finding.is_true(self, ledger: Ledger, asked: Outing) -> Bool {
-  ledger.is_true(@obstacle, asked)
-    and @obstacle.rules_out(@outing)
-    and ledger.is_fullest(@obstacle, @outing)
-}
-
-spec fn are_true(findings: [Finding], ledger: Ledger, outing: Outing) -> Bool {
-  every each in findings { each.is_true(ledger, outing) }
-}
-
-spec fn explains(findings: [Finding], outing: Outing) -> Bool {
-  any each in findings { each.obstacle.rules_out(outing) }
-}
-
-spec fn covers(findings: [Finding], gain: Gain) -> Bool {
-  every other: Outing {
-    if gain.has(other) { explains(findings, other) }
-  }
-}
-
-spec fn explains_from(from: Int, findings: [Finding], outing: Outing) -> Bool {
-  any at, each in findings { at >= from and each.obstacle.rules_out(outing) }
-}
-
-spec fn covers_from(from: Int, findings: [Finding], gain: Gain) -> Bool {
-  every other: Outing {
-    if gain.has(other) { explains_from(from, findings, other) }
-  }
-}
-
 spec fn are_covered_from(positions: [Int], findings: [Finding], better: [Gain]) -> Bool {
   positions.size == better.size
     and every i, gain in better { covers_from(positions[i], findings, gain) }
@@ -243,91 +195,6 @@ fn can_improve(
   }
 
   false
-}
-
-// Adds to what's known until that rules out all of the gain, or returns false if some of it fits.
-// One obstacle tends to stop many first days, and is far quicker to ask than the ledger.
-fn rule_out(edit outlook: Outlook, gain: Gain, edit known: List<Finding>) -> Bool {
-  proved require outlook.dates.first <= gain.shortest.dates.first,
-    gain.last_end <= outlook.dates.last
-  claim every each in old known { known.has(each) }
-  claim every each in known {
-    (old known).has(each)
-      or (each.is_true(outlook.ledger, gain.shortest)
-        and each.obstacle.date() is not none
-        and gain.has_with_fewest_turns(each.outing))
-  }
-
-  claim if result {
-    covers(known, gain)
-  } else {
-    any other: Outing {
-      gain.has_with_fewest_turns(other) and outlook.ledger.fits(other)
-    }
-  }
-
-  var next = coverage(known, gain)
-  while next is :gap(outing) {
-    invariant is_coverage(next, known, gain)
-
-    decreases if next is :gap(left) { gain.last_end + 1 - left.dates.last } else { 0 }
-
-    obstacle = outlook.obstacle(outing) else return false
-    known.push(Finding { obstacle, outing })
-    next = coverage(known, gain)
-  }
-
-  true
-}
-
-// Either the findings from some position on rule out all of a gain, or there's a shortest outing of
-// it that none rules out.
-type Coverage = all_from(Size) | gap(Outing)
-
-spec fn is_coverage(answer: Coverage, findings: [Finding], gain: Gain) -> Bool {
-  match answer {
-    :all_from(from) => covers_from(from, findings, gain)
-    :gap(outing) => gain.has_with_fewest_turns(outing)
-      and not explains(findings, outing)
-      and every other: Outing {
-        if gain.has(other) and other.dates.last < outing.dates.last { explains(findings, other) }
-      }
-  }
-}
-
-fn coverage(findings: [Finding], gain: Gain) -> Coverage {
-  claim is_coverage(result, findings, gain)
-
-  var outing = gain.shortest, from = findings.size
-  while findings.find_last_where(each => each.obstacle.blocks(outing)) is some(at) {
-    invariant gain.has_with_fewest_turns(outing)
-    invariant every other: Outing {
-      if gain.has(other) and other.dates.last < outing.dates.last {
-        explains_from(from, findings, other)
-      }
-    }
-
-    decreases gain.last_end - outing.dates.last
-
-    finding = findings[at]
-    from = min(from, at)
-    if finding.obstacle.blocks(gain.ending_on(gain.last_end)) {
-      proof rules_out_all_between(finding.obstacle, gain, outing.dates.last, gain.last_end)
-      return :all_from(from)
-    }
-
-    // The longest gets past it, so it's a window of travel, which the way back has to come after.
-    window_end = match finding.obstacle.cause {
-      :rest(_) => panic("a longer outing clashes too")
-      :allowance(short) => short.window_end
-      :any_window(allowance) => outing.dates.first + allowance.window_days - 1
-    }
-
-    proof rules_out_all_between(finding.obstacle, gain, outing.dates.last, window_end)
-    outing = gain.ending_on(window_end + 1)
-  }
-
-  :gap(outing)
 }
 
 // It's the other obstacle, or that without its date.
@@ -467,5 +334,5 @@ proof fn needed_are_not_spare(
 ) {
   require every gain in better { gain.improves_on(best, request) }
   require every at in 0..findings.size { is_needed(at, 0, findings, better) }
-  claim has_none_to_spare(findings.map(finding => finding.obstacle), best, request)
+  claim offers.has_none_to_spare(findings.map(finding => finding.obstacle), best, request)
 }

@@ -2,22 +2,11 @@
 import time { DayNumber }
 import ./gain { Gain, gains, rules_out_all_between }
 import ./ledger { Ledger, Obstacle }
+import ./offers
 import ./outing { Outing, Units }
 import ./outlook { Outlook }
 import ./request { Request }
 import ./rules
-
-// `best` is usable and fits, and nothing better does. It's none only if nothing usable fits.
-pub spec fn is_best_fit(best: Outing?, ledger: Ledger, request: Request) -> Bool {
-  (if best is some(outing) {
-    rules.is_usable(outing, request) and ledger.fits(outing)
-  } else {
-    true
-  })
-    and every other: Outing {
-      if rules.would_rather(other, best, request) { not ledger.fits(other) }
-    }
-}
 
 // The outing begins on `first`, the requester could use it, and the machine can bear it.
 pub spec fn is_fit_from(first: Int, outing: Outing, ledger: Ledger, request: Request) -> Bool {
@@ -115,28 +104,16 @@ fn longest_fit(
   none
 }
 
-// The obstacle is true, and rules out something that the requester would rather have than `best`.
-// If it names a window, that's the fullest of those that such an outing would overdraw.
-pub spec fn is_real_limit(
-  obstacle: Obstacle,
-  best: Outing?,
-  ledger: Ledger,
-  request: Request,
-) -> Bool {
-  ledger.is_true(obstacle, request.outing) and any other: Outing {
-    rules.would_rather(other, best, request)
-      and obstacle.rules_out(other)
-      and ledger.is_fullest(obstacle, other)
-  }
-}
-
 // Says why nothing better than `best` fits from the first day that's asked. That's what stops more
 // days and then what stops more turns a day, or if there's no fit, what stops all that's of use.
 pub fn limits(edit outlook: Outlook, request: Request, best: Outing?) -> List<Obstacle> {
   proved require outlook.dates == request.possible_dates()
-  proved require is_best_fit(best, outlook.ledger, request)
-  claim has_no_repeats(result)
-  claim every obstacle in result { is_real_limit(obstacle, best, outlook.ledger, request) }
+  proved require offers.is_best_fit(best, outlook.ledger, request)
+  claim offers.has_no_repeats(result)
+  claim every obstacle in result {
+    offers.is_real_limit(obstacle, best, outlook.ledger, request)
+  }
+
   claim every other: Outing {
     if rules.would_rather(other, best, request)
         and other.dates.first == request.outing.dates.first {
@@ -147,7 +124,10 @@ pub fn limits(edit outlook: Outlook, request: Request, best: Outing?) -> List<Ob
   var found = List<Obstacle>()
   better = gains(request, best, request.outing.dates.first)
   for at, gain in better {
-    invariant every obstacle in found { is_real_limit(obstacle, best, outlook.ledger, request) }
+    invariant every obstacle in found {
+      offers.is_real_limit(obstacle, best, outlook.ledger, request)
+    }
+
     invariant every done in better[..at] {
       every other: Outing {
         if done.has(other) {
@@ -162,14 +142,8 @@ pub fn limits(edit outlook: Outlook, request: Request, best: Outing?) -> List<Ob
   first_mentions(found)
 }
 
-pub spec fn has_no_repeats(found: [Obstacle]) -> Bool {
-  every j in 0..found.size {
-    every i in 0..j { found[i] != found[j] }
-  }
-}
-
 fn first_mentions(found: [Obstacle]) -> List<Obstacle> {
-  claim has_no_repeats(result)
+  claim offers.has_no_repeats(result)
   claim every obstacle in found { result.has(obstacle) }
   claim every obstacle in result { found.has(obstacle) }
 
