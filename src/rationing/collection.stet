@@ -1,5 +1,6 @@
 // The machines and their ledgers, and how the requests are shared among them.
 import ./decision { Decision, Grant, Limit }
+import ./explaining
 import ./ledger { Ledger }
 import ./machine { Machine, Name }
 import ./moving
@@ -326,7 +327,8 @@ fn decide_with(ledger: Ledger, request: Request) -> Decision {
   Decision {
     request,
     grant: best.map(outing => Grant { machine, outing }),
-    limits: moving.limits(edit outlook, request, best).map(obstacle => Limit { machine, obstacle }),
+    limits: explaining.limits(edit outlook, request, best)
+      .map(obstacle => Limit { machine, obstacle }),
   }
 }
 

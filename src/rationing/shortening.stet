@@ -1,8 +1,6 @@
 // Finds how much of a request one machine can bear, from one first day.
 import time { DayNumber }
-import ./gain { Gain, gains, rules_out_all_between }
 import ./ledger { Ledger, Obstacle }
-import ./offers
 import ./outing { Outing, Units }
 import ./outlook { Outlook }
 import ./request { Request }
@@ -102,131 +100,4 @@ fn longest_fit(
   }
 
   none
-}
-
-// Says why nothing better than `best` fits from the first day that's asked. That's what stops more
-// days and then what stops more turns a day, or if there's no fit, what stops all that's of use.
-pub fn limits(edit outlook: Outlook, request: Request, best: Outing?) -> List<Obstacle> {
-  proved require outlook.dates == request.possible_dates()
-  proved require offers.is_best_fit(best, outlook.ledger, request)
-  claim offers.has_no_repeats(result)
-  claim every obstacle in result {
-    offers.is_real_limit(obstacle, best, outlook.ledger, request)
-  }
-
-  claim every other: Outing {
-    if rules.would_rather(other, best, request)
-        and other.dates.first == request.outing.dates.first {
-      any obstacle in result { obstacle.rules_out(other) }
-    }
-  }
-
-  var found = List<Obstacle>()
-  better = gains(request, best, request.outing.dates.first)
-  for at, gain in better {
-    invariant every obstacle in found {
-      offers.is_real_limit(obstacle, best, outlook.ledger, request)
-    }
-
-    invariant every done in better[..at] {
-      every other: Outing {
-        if done.has(other) {
-          any obstacle in found { obstacle.rules_out(other) }
-        }
-      }
-    }
-
-    found.append(obstacles(edit outlook, gain))
-  }
-
-  first_mentions(found)
-}
-
-fn first_mentions(found: [Obstacle]) -> List<Obstacle> {
-  claim offers.has_no_repeats(result)
-  claim every obstacle in found { result.has(obstacle) }
-  claim every obstacle in result { found.has(obstacle) }
-
-  var kept = List<Obstacle>()
-  for obstacle in found { kept.push_unique(obstacle) }
-  kept
-}
-
-// An obstacle, and the last day of the longest outing that it's needed to rule out.
-data Bar { obstacle: Obstacle, last: DayNumber }
-
-// Returns obstacles that together rule out every length of the gain, with none to spare, and the
-// one for the shortest first. One is enough unless travel stops only some lengths.
-fn obstacles(edit outlook: Outlook, gain: Gain) -> List<Obstacle> {
-  proved require outlook.dates.first <= gain.shortest.dates.first,
-    gain.last_end <= outlook.dates.last
-  proved require every other: Outing {
-    if gain.has_with_fewest_turns(other) { not outlook.ledger.fits(other) }
-  }
-
-  claim not result.is_empty()
-  claim every obstacle in result {
-    outlook.ledger.is_true(obstacle, gain.shortest)
-      and any last in gain.shortest.dates.last..=gain.last_end {
-        obstacle.rules_out(gain.ending_on(last))
-          and outlook.ledger.is_fullest(obstacle, gain.ending_on(last))
-      }
-  }
-
-  claim every other: Outing {
-    if gain.has(other) {
-      any obstacle in result { obstacle.rules_out(other) }
-    }
-  }
-
-  // Usually what stops the shortest stops them all, which saves going through the lengths.
-  first_end = gain.shortest.dates.last
-  if outlook.obstacle(gain.shortest) is some(obstacle)
-      and obstacle.blocks(gain.ending_on(gain.last_end)) {
-    proof rules_out_all_between(obstacle, gain, first_end, gain.last_end)
-    return [obstacle]
-  }
-
-  var bars = List<Bar>()
-  for last in reverse first_end..gain.last_end + 1 {
-    invariant every bar in bars {
-      outlook.ledger.is_true(bar.obstacle, gain.shortest)
-        and last <= bar.last <= gain.last_end
-        and bar.obstacle.rules_out(gain.ending_on(bar.last))
-    }
-
-    invariant every bar in bars {
-      any end in first_end..=gain.last_end {
-        bar.obstacle.rules_out(gain.ending_on(end))
-          and outlook.ledger.is_fullest(bar.obstacle, gain.ending_on(end))
-      }
-    }
-
-    invariant every j in 0..bars.size {
-      every i in 0..j { bars[j].last <= bars[i].last }
-    }
-
-    invariant every other: Outing {
-      if gain.has(other) and other.dates.last >= last {
-        any bar in bars {
-          other.dates.last <= bar.last and bar.obstacle.rules_out(other)
-        }
-      }
-    }
-
-    outing = gain.ending_on(last)
-    if bars.last() is some(bar) and bar.obstacle.blocks(outing) { continue }
-
-    obstacle = outlook.obstacle(outing) else panic("more than the best fit doesn't fit")
-
-    // If it also stops an earlier bar's longest outing, it stops all between, and takes their
-    // place.
-    needed = bars.find_where(each => obstacle.blocks(gain.ending_on(each.last))) else bars.size
-    reach = bars.get(needed)?.last else last
-    proof rules_out_all_between(obstacle, gain, last, reach)
-    bars.truncate(needed)
-    bars.push(Bar { obstacle, last: reach })
-  }
-
-  bars.reversed().map(bar => bar.obstacle)
 }

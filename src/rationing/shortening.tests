@@ -1,3 +1,4 @@
+import ./explaining
 import ./machine { Part }
 import ./samples { answers, asking, cranked, limited, lit, on, original, research, visit }
 
@@ -6,7 +7,7 @@ fn fit(take parts: List<Part>, request: Request) -> (Outing?, List<Text>) {
   ledger = Ledger(original("mill", parts, [visit(500, 500)]))
   var outlook = Outlook(ledger, request.possible_dates())
   best = best_from(edit outlook, request, request.outing.dates.first)
-  (best, limits(edit outlook, request, best).map(obstacle => obstacle.part))
+  (best, explaining.limits(edit outlook, request, best).map(obstacle => obstacle.part))
 }
 
 const gear = limited("gear", :turns, 100, 365)
