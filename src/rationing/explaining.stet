@@ -1,6 +1,5 @@
 // Says why one machine can give nothing better than its best fit, by choosing the obstacles to name
 // as its limits. NOTES.md says which are chosen, where several sets would do.
-import time { DayNumber }
 import ./finding { Finding, are_true, coverage, covers, covers_from, explains_from, rule_out }
 import ./gain { Gain, gains, rules_out_all_between }
 import ./ledger { Obstacle }

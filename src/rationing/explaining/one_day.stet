@@ -49,9 +49,6 @@ fn first_mentions(found: [Obstacle]) -> List<Obstacle> {
   kept
 }
 
-// An obstacle, and the last day of the longest outing that it's needed to rule out.
-data Bar { obstacle: Obstacle, last: DayNumber }
-
 // Returns obstacles that together rule out every length of the gain, with none to spare, and the
 // one for the shortest first. One is enough unless travel stops only some lengths.
 fn obstacles(edit outlook: Outlook, gain: Gain) -> List<Obstacle> {
@@ -84,46 +81,47 @@ fn obstacles(edit outlook: Outlook, gain: Gain) -> List<Obstacle> {
     return [obstacle]
   }
 
-  var bars = List<Bar>()
+  // Each obstacle is kept with the longest outing that it's needed to rule out.
+  var found = List<Finding>()
   for last in reverse first_end..gain.last_end + 1 {
-    invariant every bar in bars {
-      outlook.ledger.is_true(bar.obstacle, gain.shortest)
-        and last <= bar.last <= gain.last_end
-        and bar.obstacle.rules_out(gain.ending_on(bar.last))
+    invariant every each in found {
+      outlook.ledger.is_true(each.obstacle, gain.shortest)
+        and gain.has_with_fewest_turns(each.outing)
+        and last <= each.outing.dates.last
+        and each.obstacle.rules_out(each.outing)
     }
 
-    invariant every bar in bars {
+    invariant every each in found {
       any end in first_end..=gain.last_end {
-        bar.obstacle.rules_out(gain.ending_on(end))
-          and outlook.ledger.is_fullest(bar.obstacle, gain.ending_on(end))
+        each.obstacle.rules_out(gain.ending_on(end))
+          and outlook.ledger.is_fullest(each.obstacle, gain.ending_on(end))
       }
     }
 
-    invariant every j in 0..bars.size {
-      every i in 0..j { bars[j].last <= bars[i].last }
+    invariant every j in 0..found.size {
+      every i in 0..j { found[j].outing.dates.last <= found[i].outing.dates.last }
     }
 
     invariant every other: Outing {
       if gain.has(other) and other.dates.last >= last {
-        any bar in bars {
-          other.dates.last <= bar.last and bar.obstacle.rules_out(other)
+        any each in found {
+          other.dates.last <= each.outing.dates.last and each.obstacle.rules_out(other)
         }
       }
     }
 
     outing = gain.ending_on(last)
-    if bars.last() is some(bar) and bar.obstacle.blocks(outing) { continue }
+    if found.last() is some(latest) and latest.obstacle.blocks(outing) { continue }
 
     obstacle = outlook.obstacle(outing) else panic("more than the best fit doesn't fit")
 
-    // If it also stops an earlier bar's longest outing, it stops all between, and takes their
-    // place.
-    needed = bars.find_where(each => obstacle.blocks(gain.ending_on(each.last))) else bars.size
-    reach = bars.get(needed)?.last else last
-    proof rules_out_all_between(obstacle, gain, last, reach)
-    bars.truncate(needed)
-    bars.push(Bar { obstacle, last: reach })
+    // If it also stops an earlier finding's outing, it stops all between, and takes their place.
+    needed = found.find_where(each => obstacle.blocks(each.outing)) else found.size
+    longest = found.get(needed)?.outing else outing
+    proof rules_out_all_between(obstacle, gain, last, longest.dates.last)
+    found.truncate(needed)
+    found.push(Finding { obstacle, outing: longest })
   }
 
-  bars.reversed().map(bar => bar.obstacle)
+  found.reversed().map(each => each.obstacle)
 }
