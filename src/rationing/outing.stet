@@ -25,6 +25,12 @@ pub data Outing is Json {
   km_each_way: Units = 0,
 } where takes != :papers or turns_per_day == 0, "can't turn the crank if it takes only papers"
 
+internal fn Outing.first_days(self, count: Int) -> Outing {
+  require 1 <= count <= @dates.days()
+
+  Outing { ..self, dates: @dates.first_days(count) }
+}
+
 // The wear that the outing causes on the days `from` to `to`, including both. It's an i128 because
 // any daily amount may be multiplied by any number of days.
 pub fn Outing.wear(self, measure: Measure, from: Int, to: Int) -> i128 {

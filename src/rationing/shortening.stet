@@ -1,9 +1,9 @@
 // Finds how much of a request one machine can bear, from one first day.
 import time { DayNumber }
-import ./ledger { Ledger, Obstacle }
+import ./ledger { Ledger, Obstacle, true_obstacle_stops }
 import ./outing { Outing, Units }
 import ./outlook { Outlook }
-import ./request { Request }
+import ./request { Days, Request }
 import ./rules
 
 // The outing begins on `first`, the requester could use it, and the machine can bear it.
@@ -47,8 +47,9 @@ pub fn best_from(edit outlook: Outlook, request: Request, first: DayNumber) -> O
   best
 }
 
-// Halving alone won't do here. A longer outing may fit where a shorter one doesn't, because its way
-// out and its way back no longer share a window.
+// Begins with all the days that are asked, and cuts the outing back past one obstacle after
+// another. Halving won't do here. A longer outing may fit where a shorter one doesn't, because its
+// way out and its way back no longer share a window.
 fn longest_fit(
   edit outlook: Outlook,
   request: Request,
@@ -69,34 +70,82 @@ fn longest_fit(
     }
   }
 
-  var latest: Obstacle? = none, low = request.min_days
-  for days in reverse request.min_days..request.outing.dates.days() + 1 {
-    invariant if latest is some(obstacle) { outlook.ledger.is_true(obstacle, request.outing) }
+  var outing = request.cut_to(first, request.outing.dates.days(), turns_per_day)
+  var shortest_probe: Days = request.min_days
+  while outlook.obstacle(outing) is some(found) {
+    invariant outing.dates.first == first and outing.turns_per_day == turns_per_day
+    invariant rules.is_usable(outing, request)
     invariant every other: Outing {
       if is_fit_from(first, other, outlook.ledger, request)
           and other.turns_per_day >= turns_per_day {
-        other.dates.days() < days
+        other.dates.last <= outing.dates.last
       }
     }
 
-    outing = request.cut_to(first, days, turns_per_day)
+    decreases outing.dates.days()
 
-    // One obstacle tends to rule out many lengths, and is far quicker to ask than the ledger.
-    if latest is some(obstacle) and obstacle.blocks(outing) { continue }
-    obstacle = outlook.obstacle(outing) else return outing
-    latest = obstacle
-
-    // The fullest window may be overdrawn by a hair, and the next fullest too. So this also looks
-    // halfway down to `low`, for an obstacle that rules out all the lengths between.
-    if days <= low { continue }
-    middle = low + (days - low) / 2
-    shorter = request.cut_to(first, middle, turns_per_day)
-    if obstacle.blocks(shorter) { continue }
-    if outlook.obstacle(shorter) is some(other) and other.blocks(outing) {
-      latest = other
-    } else {
-      low = middle + 1
+    obstacle = probe_deeper(edit outlook, outing, found, edit shortest_probe) else found
+    prove every other: Outing {
+      if is_fit_from(first, other, outlook.ledger, request) { not obstacle.rules_out(other) }
+    } by {
+      true_obstacle_stops(outlook.ledger, obstacle, other)
     }
+
+    outing = try cut_past(obstacle, outing, request.min_days)
+  }
+
+  outing
+}
+
+// Looks for an obstacle that cuts the outing back further than `found` does. The fullest window may
+// be overdrawn by a hair, and the next fullest too, so that each would cut only a day.
+//
+// `shortest_probe` is the fewest days that are still worth probing. This probes the length halfway
+// down to it, and after a miss raises it past that length, so that a search has few misses.
+fn probe_deeper(
+  edit outlook: Outlook,
+  outing: Outing,
+  found: Obstacle,
+  edit shortest_probe: Days,
+) -> Obstacle? {
+  proved require outlook.dates.first <= outing.dates.first, outing.dates.last <= outlook.dates.last
+  claim if result is some(deeper) {
+    outlook.ledger.is_true(deeper, outing) and deeper.rules_out(outing)
+  }
+
+  days = outing.dates.days()
+  if days <= shortest_probe { return none }
+  middle = shortest_probe + (days - shortest_probe) / 2
+  probe = outing.first_days(middle)
+  if found.blocks(probe) { return none }
+  if outlook.obstacle(probe) is some(deeper) and deeper.blocks(outing) { return deeper }
+  shortest_probe = middle + 1
+  none
+}
+
+// The longest of the shorter outings that gets past the obstacle, or none if that's too short. One
+// obstacle tends to rule out many lengths, and is far quicker to ask than the outlook.
+fn cut_past(obstacle: Obstacle, outing: Outing, min_days: Days) -> Outing? {
+  proved require obstacle.rules_out(outing)
+  claim if result is some(shorter) {
+    min_days <= shorter.dates.days() < outing.dates.days()
+      and shorter == outing.first_days(shorter.dates.days())
+  }
+
+  // The obstacle stops each length that's passed over, with these turns or with more.
+  claim every other: Outing {
+    if other.dates.first == outing.dates.first
+        and min_days <= other.dates.days() <= outing.dates.days()
+        and other.turns_per_day >= outing.turns_per_day
+        and rules.is_alike(other, outing)
+        and not obstacle.rules_out(other) {
+      result is some(shorter) and other.dates.last <= shorter.dates.last
+    }
+  }
+
+  for days in reverse min_days..outing.dates.days() {
+    shorter = outing.first_days(days)
+    if not obstacle.blocks(shorter) { return shorter }
   }
 
   none
