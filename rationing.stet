@@ -4,8 +4,8 @@ pub module
 
 import ./src/rationing/collection
 import ./src/rationing/decision
-import ./src/rationing/ledger
 import ./src/rationing/machine
+import ./src/rationing/obstacle
 import ./src/rationing/outing
 import ./src/rationing/request
 import ./src/rationing/span
@@ -38,7 +38,7 @@ pub type Decision = decision.Decision
 pub type Verdict = decision.Verdict
 pub type Grant = decision.Grant
 pub type Limit = decision.Limit
-pub type Obstacle = ledger.Obstacle
-pub type Cause = ledger.Cause
-pub type Clash = ledger.Clash
-pub type Shortfall = ledger.Shortfall
+pub type Obstacle = obstacle.Obstacle
+pub type Cause = obstacle.Cause
+pub type Clash = obstacle.Clash
+pub type Shortfall = obstacle.Shortfall

@@ -3,7 +3,7 @@ import json { Json }
 import printf
 import time
 import ./rationing/decision { Decision, Grant, Limit, Verdict }
-import ./rationing/ledger { Cause }
+import ./rationing/obstacle { Cause }
 import ./rationing/outing { Measure, Outing }
 
 pub fn as_text(decisions: [Decision]) -> Text { decisions.map(paragraph).join("\n") }

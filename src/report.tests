@@ -1,7 +1,7 @@
 // The proofs stop at a Decision, so these check that what's printed says the same.
 import ./rationing/collection { Collection }
-import ./rationing/ledger { Obstacle }
 import ./rationing/machine { Allowance, Machine, Part }
+import ./rationing/obstacle { Obstacle }
 import ./rationing/samples { asking, cranked, limited, original, visit }
 import ./rationing/request { Request }
 

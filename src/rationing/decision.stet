@@ -1,6 +1,6 @@
 // The answer to a request.
-import ./ledger { Obstacle }
 import ./machine { Name }
+import ./obstacle { Obstacle }
 import ./outing { Outing }
 import ./request { Request }
 import ./rules

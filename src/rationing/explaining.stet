@@ -2,7 +2,7 @@
 // as its limits. NOTES.md says which are chosen, where several sets would do.
 import ./finding { Finding, are_true, coverage, covers, covers_from, explains_from, rule_out }
 import ./gain { Gain, gains, rules_out_all_between }
-import ./ledger { Obstacle }
+import ./obstacle { Obstacle }
 import ./offers
 import ./outing { Outing }
 import ./outlook { Outlook }

@@ -1,7 +1,8 @@
 // Collects obstacles until they rule out a whole gain. That's how a search passes over a first day,
 // and also how a limit is found for it.
 import ./gain { Gain, rules_out_all_between }
-import ./ledger { Ledger, Obstacle }
+import ./ledger { Ledger }
+import ./obstacle { Obstacle }
 import ./outing { Outing }
 import ./outlook { Outlook }
 

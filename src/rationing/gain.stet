@@ -1,6 +1,6 @@
 // Sorts all that a requester would rather have into a few groups, which can be ruled out whole.
 import time { DayNumber }
-import ./ledger { Obstacle }
+import ./obstacle { Obstacle }
 import ./outing { Outing, Units }
 import ./request { Days, Request }
 import ./rules

@@ -1,4 +1,5 @@
 import time
+import ./obstacle { Clash, Obstacle, Shortfall }
 import ./samples { cranked, limited, original, visit }
 
 // Its gear may take 100 turns in any 10 days.

@@ -3,8 +3,8 @@
 import random { Rng }
 import ./collection { Collection }
 import ./decision { Decision, Grant, Limit, Verdict }
-import ./ledger { Cause, Clash, Obstacle, Shortfall }
 import ./machine { Allowance, Machine, Name, Part }
+import ./obstacle { Cause, Clash, Obstacle, Shortfall }
 import ./outing { Measure, Outing, Takes }
 import ./request { Request, Requirement }
 import ./span { Span }

@@ -1,6 +1,7 @@
 // What one machine owes a request, in the words that the claims use: its best outing, and limits
 // that say why there's no better. None of this runs.
-import ./ledger { Ledger, Obstacle }
+import ./ledger { Ledger }
+import ./obstacle { Obstacle }
 import ./outing { Outing }
 import ./request { Request }
 import ./rules

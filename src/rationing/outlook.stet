@@ -1,8 +1,9 @@
 // Tests whether one machine can bear an outing. A request may try thousands of outings within a few
 // months, so what's tallied for one is kept for the next.
 import time { DayNumber }
-import ./ledger { Clash, Ledger, Obstacle, Shortfall }
+import ./ledger { Ledger }
 import ./machine { Allowance, Part, WindowDays }
+import ./obstacle { Clash, Obstacle, Shortfall }
 import ./outing { Measure, Outing }
 import ./rules
 import ./span { Span, last_day_of_calendar }

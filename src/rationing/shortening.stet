@@ -1,6 +1,7 @@
 // Finds how much of a request one machine can bear, from one first day.
 import time { DayNumber }
-import ./ledger { Ledger, Obstacle, true_obstacle_stops }
+import ./ledger { Ledger, true_obstacle_stops }
+import ./obstacle { Obstacle }
 import ./outing { Outing, Units }
 import ./outlook { Outlook }
 import ./request { Days, Request }
