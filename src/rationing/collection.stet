@@ -338,7 +338,7 @@ fn Collection.book(edit self, grant: Grant) {
     and rules.is_charged(grant.outing, target.machine)
 
   edit ledger = @ledgers.get(grant.machine) else panic("a grant names one of the machines")
-  if ledger.grant(grant.outing) is not none { panic("the best fit fits") }
+  ledger.grant(grant.outing)
 }
 
 fn Collection.ledger(self, name: Str) -> read Ledger {

@@ -1,11 +1,9 @@
-// One machine's outings, and the test of whether it can bear another.
+// Records one machine's outings, and holds its grants to the rules of wear and rest.
 import time { DayNumber }
-import ./machine { Allowance, Machine, Name, Part, RestDays }
-import ./outing { Measure, Outing }
-import ./outlook { Outlook }
+import ./machine { Machine }
+import ./obstacle { Obstacle }
+import ./outing { Outing }
 import ./rules
-import ./span { Span, last_day_of_calendar }
-import ./obstacle
 
 pub type Ledger { pub readonly machine: Machine, pub readonly granted: List<Outing> = [] }
   // No grant adds to a window that's beyond its allowance, when everything in it is counted.
@@ -25,12 +23,24 @@ pub type Ledger { pub readonly machine: Machine, pub readonly granted: List<Outi
     }
   }
 
+// What's booked is taken as a fact, even if it breaks the machine's limits.
+pub fn Ledger.new(take machine: Machine) -> Ledger { Ledger { machine } }
+
+// Promises the outing. A caller learns whether it fits from an `Outlook`.
+pub fn Ledger.grant(edit self, outing: Outing) {
+  proved require @fits(outing)
+  claim @machine == old @machine
+  claim @granted == old @granted + [outing]
+
+  @granted.push(outing)
+}
+
 pub spec fn Ledger.fits(self, outing: Outing) -> Bool {
   every part in @machine.parts { rules.can_bear(part, outing, @machine.booked + @granted) }
 }
 
 // The obstacle names a part that the outing takes, and what it says about that part is so.
-pub spec fn Ledger.is_true(self, obstacle: obstacle.Obstacle, outing: Outing) -> Bool {
+pub spec fn Ledger.is_true(self, obstacle: Obstacle, outing: Outing) -> Bool {
   any part in @machine.parts {
     part.name == obstacle.part and rules.involves(outing, part) and match obstacle.cause {
       :rest(clash) => clash.rest_days == part.rest_days
@@ -47,7 +57,7 @@ pub spec fn Ledger.is_true(self, obstacle: obstacle.Obstacle, outing: Outing) ->
 
 // If the obstacle names a window, that's as full as any of the allowance's that the outing
 // overdraws.
-pub spec fn Ledger.is_fullest(self, obstacle: obstacle.Obstacle, outing: Outing) -> Bool {
+pub spec fn Ledger.is_fullest(self, obstacle: Obstacle, outing: Outing) -> Bool {
   :allowance(short) = obstacle.cause else return true
   others = @machine.booked + @granted
   any part in @machine.parts {
@@ -61,30 +71,8 @@ pub spec fn Ledger.is_fullest(self, obstacle: obstacle.Obstacle, outing: Outing)
 
 // A limit that's true never rules out an outing that the machine could bear, even if it has no
 // date.
-pub proof fn true_obstacle_stops(ledger: Ledger, obstacle: obstacle.Obstacle, outing: Outing) {
+pub proof fn true_obstacle_stops(ledger: Ledger, obstacle: Obstacle, outing: Outing) {
   claim if ledger.is_true(obstacle, outing) and obstacle.rules_out(outing) {
     not ledger.fits(outing)
   }
-}
-
-// What's booked is taken as a fact, even if it breaks the machine's limits.
-pub fn Ledger.new(take machine: Machine) -> Ledger { Ledger { machine } }
-
-// Returns the first part that can't bear the outing, or none if they all can.
-pub fn Ledger.obstacle(self, outing: Outing) -> obstacle.Obstacle? {
-  claim (result is none) == @fits(outing)
-
-  var outlook = Outlook(self, outing.dates)
-  outlook.obstacle(outing)
-}
-
-// Promises the outing, or else changes nothing and returns what's in its way.
-pub fn Ledger.grant(edit self, outing: Outing) -> obstacle.Obstacle? {
-  claim (result is none) == (old self).fits(outing)
-  claim @machine == old @machine
-  claim @granted == if result is none { old @granted + [outing] } else { old @granted }
-
-  if @obstacle(outing) is some(found) { return found }
-  @granted.push(outing)
-  none
 }

@@ -1,6 +1,16 @@
-import time
-import ./obstacle { Clash, Obstacle, Shortfall }
 import ./samples { cranked, limited, original, visit }
+
+fn Ledger.obstacle(self, outing: Outing) -> Obstacle? {
+  var outlook = Outlook(self, outing.dates)
+  outlook.obstacle(outing)
+}
+
+// Promises the outing, or else returns what's in its way.
+fn Ledger.try_grant(edit self, outing: Outing) -> Obstacle? {
+  if @obstacle(outing) is some(found) { return found }
+  @grant(outing)
+  none
+}
 
 // Its gear may take 100 turns in any 10 days.
 fn geared(take booked: List<Outing>) -> Ledger {
@@ -13,13 +23,11 @@ fn short_window(obstacle: Obstacle?) -> (Int, i128)? {
   (found.window_end, found.used)
 }
 
-expect time.Date.from_day_number(last_day_of_calendar).plus_days(1) is none
-
 test "an allowance can be used to its last unit" {
   var ledger = geared([cranked(0, 0, 60)])
-  expect ledger.grant(cranked(5, 5, 41))?.part == "gear"
-  expect ledger.grant(cranked(5, 5, 40)) is none
-  expect short_window(ledger.grant(cranked(6, 6, 1))) == (6, 100)
+  expect ledger.try_grant(cranked(5, 5, 41))?.part == "gear"
+  expect ledger.try_grant(cranked(5, 5, 40)) is none
+  expect short_window(ledger.try_grant(cranked(6, 6, 1))) == (6, 100)
   expect ledger.granted == [cranked(5, 5, 40)]
 }
 
@@ -51,8 +59,8 @@ test "papers are charged only when they go out" {
   lit = Outing { ..visit(0, 0), lux_hours_per_day: 51 }
   var ledger = Ledger(original("mill", [Part { name: "case" }, manual]))
   expect ledger.obstacle(Outing { ..lit, takes: each(:everything, :papers) })?.part == "manual"
-  expect ledger.grant(Outing { ..lit, takes: :machine }) is none
-  expect ledger.grant(Outing { ..visit(1, 1), lux_hours_per_day: 50 }) is none
+  expect ledger.try_grant(Outing { ..lit, takes: :machine }) is none
+  expect ledger.try_grant(Outing { ..visit(1, 1), lux_hours_per_day: 50 }) is none
 }
 
 test "the longest window reaches from one end of the calendar to the other" {
@@ -66,10 +74,10 @@ test "a part rests before and after each outing, whether booked or granted" {
   rest = Clash { other: Span { first: 10, last: 12 }, rest_days: 3 }
   expect ledger.obstacle(each(visit(0, 7), visit(11, 11), visit(0, 99), visit(15, 20)))
     == Obstacle { part: "gear", cause: :rest(rest) }
-  expect ledger.grant(visit(0, 6)) is none
-  expect ledger.grant(visit(16, 20)) is none
-  expect ledger.grant(visit(23, 23)) is not none
-  expect ledger.grant(visit(24, 24)) is none
+  expect ledger.try_grant(visit(0, 6)) is none
+  expect ledger.try_grant(visit(16, 20)) is none
+  expect ledger.try_grant(visit(23, 23)) is not none
+  expect ledger.try_grant(visit(24, 24)) is none
 }
 
 test "a part that needs no rest still can't be in two places" {
