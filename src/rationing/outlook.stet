@@ -13,27 +13,27 @@ import ./windows { Windows }
 pub type Outlook {
   pub readonly ledger: read Ledger,
   pub readonly dates: Span,
-  near: List<Outing>,       // All that a window or a rest can reach.
-  neighbors: List<Outing>,  // All that a rest can reach.
-  rest_days: Int,           // The longest of the rests.
+  in_window_reach: List<Outing>,  // All that can share a window with `dates`, and maybe more.
+  in_rest_reach: List<Outing>,    // All that are within the longest rest of `dates`.
+  longest_rest: Int,
   tallied: Map<Meter, Windows> = Map(),
 }
   claim every part in @ledger.machine.parts {
     every allowance in part.allowances {
       every end in @dates.first..@dates.last + allowance.window_days {
-        rules.window_use(@near, part, allowance, end)
+        rules.window_use(@in_window_reach, part, allowance, end)
           == rules.window_use(@ledger.machine.booked + @ledger.granted, part, allowance, end)
       }
     }
   }
   claim every part in @ledger.machine.parts {
-    part.rest_days <= @rest_days and every other in @ledger.machine.booked + @ledger.granted {
-      if other.dates.days_apart(@dates) < part.rest_days { @neighbors.has(other) }
+    part.rest_days <= @longest_rest and every other in @ledger.machine.booked + @ledger.granted {
+      if other.dates.days_apart(@dates) < part.rest_days { @in_rest_reach.has(other) }
     }
   }
-  claim every other in @neighbors { (@ledger.machine.booked + @ledger.granted).has(other) }
+  claim every other in @in_rest_reach { (@ledger.machine.booked + @ledger.granted).has(other) }
   // Nothing that's kept is out of date.
-  claim every meter, windows in @tallied { is_tally(windows, meter, @near, @dates) }
+  claim every meter, windows in @tallied { is_tally(windows, meter, @in_window_reach, @dates) }
 
 // Other outings use the same of any two allowances that agree in these.
 data Meter { is_paper: Bool, measure: Measure, days: WindowDays }
@@ -56,10 +56,10 @@ spec fn is_tally(windows: Windows, meter: Meter, others: [Outing], dates: Span) 
 pub fn Outlook.new(ledger: Ledger, dates: Span) -> Outlook {
   claim result.ledger == ledger and result.dates == dates
 
-  near = outings_near(ledger, dates)
-  rest_days = ledger.machine.longest_rest()
-  neighbors = near.filter(other => other.dates.days_apart(dates) < rest_days)
-  Outlook { ledger, dates, near, neighbors, rest_days }
+  in_reach = outings_in_reach(ledger, dates)
+  longest_rest = ledger.machine.longest_rest()
+  in_rest_reach = in_reach.filter(other => other.dates.days_apart(dates) < longest_rest)
+  Outlook { ledger, dates, in_window_reach: in_reach, in_rest_reach, longest_rest }
 }
 
 // Returns the first part that can't bear the outing, or none if they all can.
@@ -71,13 +71,13 @@ pub fn Outlook.obstacle(edit self, outing: Outing) -> Obstacle? {
     found.date() is not none and @ledger.is_fullest(found, outing)
   }
 
-  close = @neighbors.filter(other => other.dates.days_apart(outing.dates) < @rest_days)
+  may_clash = @in_rest_reach.filter(other => other.dates.days_apart(outing.dates) < @longest_rest)
   spec others = @ledger.machine.booked + @ledger.granted
   for at, part in @ledger.machine.parts {
     invariant every done in @ledger.machine.parts[..at] { rules.can_bear(done, outing, others) }
 
     if not part.goes_with(outing.takes) { continue }
-    if clash(close, part, outing) is some(found) {
+    if clash(may_clash, part, outing) is some(found) {
       return Obstacle { part: part.name, cause: :rest(found) }
     }
 
@@ -92,17 +92,17 @@ pub fn Outlook.obstacle(edit self, outing: Outing) -> Obstacle? {
 }
 
 // All the outings that a rest or a window can reach from these dates, and seldom any others.
-fn outings_near(ledger: Ledger, dates: Span) -> List<Outing> {
+fn outings_in_reach(ledger: Ledger, dates: Span) -> List<Outing> {
   reach = ledger.machine.longest_period()
-  var near = ledger.machine.booked + ledger.granted
+  var outings = ledger.machine.booked + ledger.granted
 
   // Trimming is wasted if a window covers the whole history, and the list's ends are a good guide.
-  ends = [near.first()?.dates, ledger.machine.booked.last()?.dates]
+  ends = [outings.first()?.dates, ledger.machine.booked.last()?.dates]
   if ends.any(end => end is some(other) and other.days_apart(dates) >= reach) {
-    near.retain(other => other.dates.days_apart(dates) < reach)
+    outings.retain(other => other.dates.days_apart(dates) < reach)
   }
 
-  near
+  outings
 }
 
 fn clash(others: [Outing], part: Part, outing: Outing) -> Clash? {
@@ -145,7 +145,8 @@ fn Outlook.shortfall(edit self, part: Part, allowance: Allowance, outing: Outing
   last = min(@dates.last + allowance.window_days - 1, last_day_of_calendar)
   ends = Span { first: @dates.first, last }
   meter = Meter { is_paper: part.is_paper, measure: allowance.measure, days: allowance.window_days }
-  edit windows = @tallied.get_or_insert_by(meter, () => Windows(@near, part, allowance, ends))
+  edit windows =
+    @tallied.get_or_insert_by(meter, () => Windows(@in_window_reach, part, allowance, ends))
   window = try windows.fullest(outing, allowance.limit)
   Shortfall { allowance, window_end: window.end, used: window.used }
 }
