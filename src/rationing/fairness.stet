@@ -1,10 +1,61 @@
-// What each requester is owed, in the words that the claims use. None of this runs.
+// Which requests can be decided, and what each requester and each machine is then owed, in the
+// words that the claims use. None of this runs.
 part of collection
 
 spec fn Collection.will_do(self, machine: Name, request: Request) -> Bool {
   @ledgers.get(machine) is some(ledger)
     and @ledgers.get(request.machine) is some(wanted)
     and rules.will_do(ledger.machine, wanted.machine, request)
+}
+
+spec fn Collection.substitutes_for(self, request: Request) -> [Name] {
+  wanted = @ledgers.get(request.machine) else return []
+  wanted.machine.substitutes
+}
+
+// The requests have no mistake.
+spec fn Collection.can_decide(self, requests: [Request]) -> Bool {
+  rules.are_distinct(requests.map(request => request.id)) and every request in requests {
+    @will_do(request.machine, request) and not @lacks_light(request)
+  }
+}
+
+// It's an exhibition with no light, and a machine that it could be given has a part that would
+// fade.
+spec fn Collection.lacks_light(self, request: Request) -> Bool {
+  request.purpose == :exhibition
+    and request.outing.lux_hours_per_day == 0
+    and any name in [request.machine] + @substitutes_for(request) {
+      @will_do(name, request)
+        and @ledgers.get(name) is some(ledger)
+        and rules.risks_fading(request.outing, ledger.machine)
+    }
+}
+
+// If there's a grant, it's one that the requester could use, of a machine that will do for them.
+spec fn Collection.honors(self, decision: Decision) -> Bool {
+  grant = decision.grant else return true
+  @will_do(grant.machine, decision.request) and rules.is_usable(grant.outing, decision.request)
+}
+
+spec fn Collection.charges_light(self, decision: Decision) -> Bool {
+  grant = decision.grant else return true
+  @ledgers.get(grant.machine) is some(ledger)
+    and if decision.request.purpose == :exhibition
+        and rules.risks_fading(grant.outing, ledger.machine) {
+          grant.outing.lux_hours_per_day > 0
+        }
+}
+
+spec fn Collection.spares_originals(self, decision: Decision) -> Bool {
+  grant = decision.grant else return true
+  @ledgers.get(grant.machine)?.machine.kind == :replica
+    or @ledgers.get(decision.request.machine)?.machine.kind == :original
+}
+
+spec fn Collection.has_room(self, decision: Decision) -> Bool {
+  grant = decision.grant else return true
+  @ledgers.get(grant.machine) is some(ledger) and ledger.fits(grant.outing)
 }
 
 // The machine could go on this outing as things stand, and the requester would take that.
@@ -23,11 +74,6 @@ spec fn Collection.can_serve_in_full(self, machine: Name, request: Request) -> B
   any outing: Outing {
     @can_lend(machine, outing, request) and rules.is_in_full(outing, request)
   }
-}
-
-spec fn Collection.substitutes_for(self, request: Request) -> [Name] {
-  wanted = @ledgers.get(request.machine) else return []
-  wanted.machine.substitutes
 }
 
 // The machine that's asked for, or else the first substitute that can do it all, or else the first
@@ -110,6 +156,26 @@ spec fn Collection.is_fair(self, decision: Decision) -> Bool {
     and @explains(decision)
 }
 
+// The machines are as they were `before`, and each ledger has gained just what the decisions give.
+spec fn Collection.is_after(self, before: Collection, decisions: [Decision]) -> Bool {
+  every name: Text {
+    match (before.ledgers.get(name), @ledgers.get(name)) {
+      (some(earlier), some(later)) => later.machine == earlier.machine
+        and later.granted == earlier.granted + outings_given(decisions, name)
+      (none, none) => true
+      else => false
+    }
+  }
+}
+
+spec fn outings_given(decisions: [Decision], machine: Str) -> [Outing] {
+  decisions.filter_map(each => if each.grant is some(grant) and grant.machine == machine {
+    grant.outing
+  } else {
+    none
+  })
+}
+
 // The decision is fair once the `earlier` ones are booked, and nothing else.
 spec fn Collection.is_fair_after(self, earlier: [Decision], decision: Decision) -> Bool {
   any later: Collection { later.is_after(self, earlier) and later.is_fair(decision) }
@@ -117,6 +183,27 @@ spec fn Collection.is_fair_after(self, earlier: [Decision], decision: Decision) 
 
 spec fn Collection.are_fair_in_turn(self, decisions: [Decision]) -> Bool {
   every at, decision in decisions { @is_fair_after(decisions[..at], decision) }
+}
+
+// The decision gives the best that this one machine can bear, and says what limits it.
+spec fn is_offer_of(decision: Decision, ledger: Ledger, request: Request) -> Bool {
+  best = decision.grant?.outing
+  decision.request == request
+    and (decision.grant is none or decision.grant?.machine == ledger.machine.name)
+    and offers.is_best_fit(best, ledger, request)
+    and (best == request.outing) == decision.limits.is_empty()
+    and (best == request.outing or decision.limits.first()?.machine == ledger.machine.name)
+    and accounts_for(decision.limits, ledger.machine.name, best, request)
+    and every limit in decision.limits {
+      limit.machine == ledger.machine.name
+        and offers.is_real_limit(limit.obstacle, best, ledger, request)
+    }
+}
+
+spec fn Collection.is_offer(self, decision: Decision, machine: Name, request: Request) -> Bool {
+  @ledgers.get(machine) is some(ledger)
+    and @will_do(machine, request)
+    and is_offer_of(decision, ledger, request)
 }
 
 // Each offer accounts for its own machine, so their limits together account for both.
