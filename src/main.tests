@@ -18,9 +18,15 @@ fn run_changed(from: Str, to: Str) -> CommandResult {
   run_command("-", input: museum.replace(from, to))
 }
 
+fn run_with(machines: [Machine], requests: [Request], args: Str = "-") -> CommandResult {
+  run_command(args, input: json.encode(Input { machines, requests }))
+}
+
 fn rejection(message: Str) -> CommandResult {
   CommandResult { exit_code: 1, stderr: "ration: {message}\n" }
 }
+
+// The output and the exit codes.
 
 test "the example, from a file and from standard input" with scenarios {
   with_tool(() => {
@@ -49,6 +55,49 @@ test "a grant in the JSON output can be booked, and then counts in the next run"
         + `"allows 500 turns in the 365 days to 2027-09-01, and other outings use 500"}]`
   })
 }
+
+test "a limit that stops both more days and more turns is given once" with scenarios {
+  machines: List<Machine> = [thomas([on("2027-06-01", 450)])]
+  requests: List<Request> = [asking("Thomas 1850", on("2027-01-10/2027-01-11", 60))]
+  var collection = Collection(machines)
+  expect collection.allocate(requests)[0].limits.size == 1
+  with_tool(() => {
+    expect run_with(machines, requests, "--json -").stdout.count(`"reason"`) == 1
+    expect run_with(machines, requests).stdout == """
+      show (demonstration, rank 1): shortened
+        asked: Thomas 1850, 2027-01-10/2027-01-11 (2 days), 60 turns a day
+        given: Thomas 1850, 2027-01-10 (1 day), 50 turns a day
+        limit: lever of Thomas 1850 allows 500 turns in the 365 days to 2027-06-01, and other outings use 450
+
+      """
+  })
+}
+
+test "a name can't forge a line of the report" with scenarios {
+  with_tool(() => {
+    expect run_changed(`"film"`, `"film\n  given: x"`).stdout.lines().size
+      == museum_report.lines().size
+  })
+}
+
+test "a missing file and a missing operand end with 2" with scenarios {
+  with_tool(() => {
+    expect run_command("x")
+      == CommandResult { exit_code: 2, stderr: "ration: \"x\": no such file or folder\n" }
+    expect run_command("").exit_code == 2
+    expect run_command("--help").stdout.contains("usage")
+  })
+}
+
+test "a reader that goes away ends the tool with 141" with scenarios {
+  with_tool(() => {
+    process = start_command("museum.json")
+    process.close_output()
+    expect process.wait_for_exit(1m) == 141
+  })
+}
+
+// Input that's malformed.
 
 test "a mistake in the input is reported, and nothing is decided" with scenarios {
   with_tool(() => {
@@ -87,9 +136,18 @@ test "a mistake in the input is reported, and nothing is decided" with scenarios
   })
 }
 
-fn run_with(machines: [Machine], requests: [Request], args: Str = "-") -> CommandResult {
-  run_command(args, input: json.encode(Input { machines, requests }))
+// Changes one byte of the example, or truncates it there.
+test "damaged input doesn't crash or hang the program" (position: u16, new_byte: u8?) {
+  var input = copy museum.bytes
+  index = Int(position) % input.size
+  if new_byte is some(byte) { input[index] = byte } else { input.truncate(index) }
+  _ = tasks.isolated(
+    limits: tasks.Limits { cpu: :total(10s), memory: 1 << 28 },
+    () => report.as_text(decide(input) catch _ { [] }).size,
+  )
 }
+
+// Bookings of papers.
 
 const unmarked_manual = limited("manual", :light, 12000, 365)
 const letter = Part { name: "letter", is_paper: true }
@@ -161,6 +219,8 @@ test "a booking of papers is charged only to the parts that are marked" with sce
   })
 }
 
+// Lists of substitutes.
+
 // Thomas 1850 has no turns to give, its replica is out that day, and Thomas 1865 is free.
 fn run_gala(substitutes: [Name], sisters_substitutes: [Name] = []) -> CommandResult {
   day = on("2027-01-01")
@@ -207,20 +267,27 @@ test "machines may share a substitute, and sisters may list each other" with sce
   })
 }
 
-test "a limit that stops both more days and more turns is given once" with scenarios {
-  machines: List<Machine> = [thomas([on("2027-06-01", 450)])]
-  requests: List<Request> = [asking("Thomas 1850", on("2027-01-10/2027-01-11", 60))]
-  var collection = Collection(machines)
-  expect collection.allocate(requests)[0].limits.size == 1
+// Requests that can move.
+
+test "an exhibition moves past the rest that follows a booking" with scenarios {
+  request = movable(on("2027-03-01/2027-08-31"), "2027-03-01/2027-03-31", :exhibition)
+  machine = thomas([on("2027-02-15")])
   with_tool(() => {
-    expect run_with(machines, requests, "--json -").stdout.count(`"reason"`) == 1
-    expect run_with(machines, requests).stdout == """
-      show (demonstration, rank 1): shortened
-        asked: Thomas 1850, 2027-01-10/2027-01-11 (2 days), 60 turns a day
-        given: Thomas 1850, 2027-01-10 (1 day), 50 turns a day
-        limit: lever of Thomas 1850 allows 500 turns in the 365 days to 2027-06-01, and other outings use 450
+    expect run_with([machine], [request]).stdout == """
+      show (exhibition, rank 1): moved
+        asked: Thomas 1850, 2027-03-01/2027-08-31 (184 days), may start 2027-03-01/2027-03-31
+        given: Thomas 1850, 2027-03-02/2027-09-01 (184 days)
+        limit: lever of Thomas 1850 is out on 2027-02-15, and rests 14 days between outings
 
       """
+    expect run_with([thomas([])], [request]).stdout == """
+      show (exhibition, rank 1): granted
+        given: Thomas 1850, 2027-03-01/2027-08-31 (184 days)
+
+      """
+    printed = json.parse(run_with([machine], [request], "--json -").stdout)
+    expect printed.root().item(0).at("verdict").text() == "moved"
+    expect printed.root().item(0).at("outing").at("dates").text() == "2027-03-02/2027-09-01"
   })
 }
 
@@ -275,62 +342,5 @@ test "of two rules that a may_start breaks, the first is reported" with scenario
     )
     expect run_may_start("9999-12-01/9999-12-10", "9998-01-01/9999-12-31")
       == rejection(`"requests[0]": has a may_start that's longer than 366 days`)
-  })
-}
-
-test "an exhibition moves past the rest that follows a booking" with scenarios {
-  request = movable(on("2027-03-01/2027-08-31"), "2027-03-01/2027-03-31", :exhibition)
-  machine = thomas([on("2027-02-15")])
-  with_tool(() => {
-    expect run_with([machine], [request]).stdout == """
-      show (exhibition, rank 1): moved
-        asked: Thomas 1850, 2027-03-01/2027-08-31 (184 days), may start 2027-03-01/2027-03-31
-        given: Thomas 1850, 2027-03-02/2027-09-01 (184 days)
-        limit: lever of Thomas 1850 is out on 2027-02-15, and rests 14 days between outings
-
-      """
-    expect run_with([thomas([])], [request]).stdout == """
-      show (exhibition, rank 1): granted
-        given: Thomas 1850, 2027-03-01/2027-08-31 (184 days)
-
-      """
-    printed = json.parse(run_with([machine], [request], "--json -").stdout)
-    expect printed.root().item(0).at("verdict").text() == "moved"
-    expect printed.root().item(0).at("outing").at("dates").text() == "2027-03-02/2027-09-01"
-  })
-}
-
-test "a name can't forge a line of the report" with scenarios {
-  with_tool(() => {
-    expect run_changed(`"film"`, `"film\n  given: x"`).stdout.lines().size
-      == museum_report.lines().size
-  })
-}
-
-test "a missing file and a missing operand end with 2" with scenarios {
-  with_tool(() => {
-    expect run_command("x")
-      == CommandResult { exit_code: 2, stderr: "ration: \"x\": no such file or folder\n" }
-    expect run_command("").exit_code == 2
-    expect run_command("--help").stdout.contains("usage")
-  })
-}
-
-// Changes one byte of the example, or truncates it there.
-test "damaged input doesn't crash or hang the program" (position: u16, new_byte: u8?) {
-  var input = copy museum.bytes
-  index = Int(position) % input.size
-  if new_byte is some(byte) { input[index] = byte } else { input.truncate(index) }
-  _ = tasks.isolated(
-    limits: tasks.Limits { cpu: :total(10s), memory: 1 << 28 },
-    () => report.as_text(decide(input) catch _ { [] }).size,
-  )
-}
-
-test "a reader that goes away ends the tool with 141" with scenarios {
-  with_tool(() => {
-    process = start_command("museum.json")
-    process.close_output()
-    expect process.wait_for_exit(1m) == 141
   })
 }

@@ -2,7 +2,8 @@ import ./machine { Part }
 import ./outing { Outing }
 import ./request { Requirement }
 import ./samples {
-  answers, asking, cranked, exhibition, limited, lit, on, original, plain, research, visit,
+  answers, asking, cranked, exhibition, limited, lit, manual, on, original, plain, research, visit,
+  with_manual,
 }
 
 const mill = original("mill", [limited("gear", :turns, 100, 365)])
@@ -14,6 +15,8 @@ fn ranked(id: Str, rank: Int, outing: Outing) -> Request {
 fn verdicts(decisions: [Decision]) -> Text {
   decisions.map(each => "{each.request.id} {each.verdict().name}").join(", ")
 }
+
+// Ranks, and later calls.
 
 test "requests are served by rank, whatever their dates, and ties in the order given" {
   var museum = Collection([mill])
@@ -44,41 +47,7 @@ test "a request that's sent again in a later call counts as a new one" {
   expect again[0].grant == Grant { machine: "A", outing: on("2027-06-09") }
 }
 
-test "mistakes in the machines are refused" {
-  gear = Part { name: "gear" }
-  expect Collection([mill, mill]) fails :repeated_machine("mill")
-  expect Collection([original("mill", [gear, gear])]) fails :repeated_part("mill", "gear")
-  expect Collection([original("mill", [])]) fails :no_parts("mill")
-  expect Collection([original("mill", [Part { ..gear, is_paper: true }])]) fails :no_parts("mill")
-}
-
-fn mistake_in(machines: [Machine]) -> Mistake? {
-  _ = Collection(machines) catch mistake { return mistake }
-  none
-}
-
-test "the first booking of papers is named, unless the machine has some" (
-  booked: List<Outing>,
-  is_paper: Bool,
-) {
-  machine = original("mill", [Part { name: "gear" }, Part { name: "manual", is_paper }], booked)
-  readings = booked.filter(outing => outing.takes == :papers)
-  if is_paper or readings.is_empty() {
-    expect mistake_in([machine]) is none
-  } else {
-    expect mistake_in([machine]) == Mistake.uncharged_booking("mill", readings[0].dates)
-  }
-}
-
-test "a mistake in one request leaves them all undecided" {
-  var museum = Collection([mill])
-  gala = ranked("gala", 1, cranked(9, 9, 100))
-  reading = ranked("reading", 2, Outing { ..visit(1, 1), takes: :papers })
-  expect museum.allocate([gala, gala]) fails :repeated_request("gala")
-  expect museum.allocate([gala, asking("mil", visit(1, 1))]) fails :unknown_machine("show", "mil")
-  expect museum.allocate([gala, reading]) fails :no_papers("reading", "mill")
-  expect verdicts(museum.allocate([gala])) == "gala granted"
-}
+// Substitutes.
 
 // A mill with a replica and a sister, and the turns that each has left.
 fn family(mill_turns: u16, copy_turns: u16, sister_turns: u16) -> Collection {
@@ -114,6 +83,21 @@ test "a request that requires an original gets a sister or nothing" {
   expect answer(family(0, 99, 20), :original) == "substituted: sister 20 gear+drum"
   expect answer(family(0, 99, 0), :original) == "refused: nothing gear+drum"
   expect answer(family(0, 99, 99), :this_machine) == "refused: nothing gear"
+}
+
+test "a request for a replica passes over an original, and leaves it its turns" {
+  lender = original("A", [limited("lever", :turns, 500, 365)])
+  free = Machine { name: "Q", kind: :replica, parts: [Part { name: "body" }] }
+  out = Machine { ..free, name: "R", substitutes: ["A"], booked: [on("2027-06-10")] }
+  requests: List<Request> = [
+    Request { ..asking("R", on("2027-06-10", 500)), id: "school" },
+    Request { ..asking("A", on("2027-09-01", 20)), id: "scholar", rank: 2, requires: :original },
+  ]
+  is_out = "limit: body of R is out on 2027-06-10"
+  for_scholar: List<Text> = ["scholar granted", "given: A, 2027-09-01 (1 day), 20 turns a day"]
+  expect answers([lender, out], requests) == ["school refused", is_out] + for_scholar
+  expect answers([lender, Machine { ..out, substitutes: ["A", "Q"] }, free], requests)
+    == ["school substituted", "given: Q, 2027-06-10 (1 day), 500 turns a day", is_out] + for_scholar
 }
 
 test "a machine's own substitutes are tried, but not theirs" {
@@ -162,11 +146,32 @@ test "a proposal outranks a lower request that asks for the substitute by name" 
   expect verdicts(decisions) == "gala substituted, school refused"
 }
 
-test "a request for an original that names a replica is a mistake" {
-  var museum = family(9, 9, 9)
-  expect museum.allocate([
-    Request { ..asking("copy", visit(1, 1)), requires: :original },
-  ]) fails :not_original("show", "copy")
+// Mistakes in the machines.
+
+fn mistake_in(machines: [Machine]) -> Mistake? {
+  _ = Collection(machines) catch mistake { return mistake }
+  none
+}
+
+test "mistakes in the machines are refused" {
+  gear = Part { name: "gear" }
+  expect Collection([mill, mill]) fails :repeated_machine("mill")
+  expect Collection([original("mill", [gear, gear])]) fails :repeated_part("mill", "gear")
+  expect Collection([original("mill", [])]) fails :no_parts("mill")
+  expect Collection([original("mill", [Part { ..gear, is_paper: true }])]) fails :no_parts("mill")
+}
+
+test "the first booking of papers is named, unless the machine has some" (
+  booked: List<Outing>,
+  is_paper: Bool,
+) {
+  machine = original("mill", [Part { name: "gear" }, Part { name: "manual", is_paper }], booked)
+  readings = booked.filter(outing => outing.takes == :papers)
+  if is_paper or readings.is_empty() {
+    expect mistake_in([machine]) is none
+  } else {
+    expect mistake_in([machine]) == Mistake.uncharged_booking("mill", readings[0].dates)
+  }
 }
 
 test "a substitute has to be another machine" {
@@ -210,9 +215,26 @@ test "the repeat that's named is the one whose second mention comes first" (
   expect mistake is none
 }
 
-const manual = Part { ..limited("manual", :light, 12000, 365), is_paper: true }
-const with_manual = original("A", [Part { name: "case" }, manual])
-const no_manual = Machine { ..original("B", [Part { name: "case" }]), substitutes: ["A"] }
+// Mistakes in the requests.
+
+test "a mistake in one request leaves them all undecided" {
+  var museum = Collection([mill])
+  gala = ranked("gala", 1, cranked(9, 9, 100))
+  reading = ranked("reading", 2, Outing { ..visit(1, 1), takes: :papers })
+  expect museum.allocate([gala, gala]) fails :repeated_request("gala")
+  expect museum.allocate([gala, asking("mil", visit(1, 1))]) fails :unknown_machine("show", "mil")
+  expect museum.allocate([gala, reading]) fails :no_papers("reading", "mill")
+  expect verdicts(museum.allocate([gala])) == "gala granted"
+}
+
+test "a request for an original that names a replica is a mistake" {
+  var museum = family(9, 9, 9)
+  expect museum.allocate([
+    Request { ..asking("copy", visit(1, 1)), requires: :original },
+  ]) fails :not_original("show", "copy")
+}
+
+const no_manual = Machine { ..plain("B"), substitutes: ["A"] }
 const unlit = on("2027-03-01/2027-08-31")
 
 // The verdict, or else the mistake.
@@ -250,7 +272,7 @@ test "the part that's named is the first that light harms, on its own machine be
     },
     original("C", [limited("gear", :turns, 0, 1), dial, Part { ..dial, name: "plate" }]),
     Machine { ..original("copy", [dial]), kind: :replica },
-    original("B", [Part { name: "case" }]),
+    plain("B"),
   ])
   bare = exhibition("mill", Outing { ..unlit, takes: :machine })
   expect museum.allocate([exhibition("mill", unlit)]) fails :no_light("show", "mill", "manual")
@@ -263,46 +285,9 @@ test "the part that's named is the first that light harms, on its own machine be
   expect verdicts(museum.allocate([Request { ..bare, requires: :this_machine }])) == "show granted"
 }
 
-test "a request for a replica passes over an original, and leaves it its turns" {
-  lender = original("A", [limited("lever", :turns, 500, 365)])
-  free = Machine { name: "Q", kind: :replica, parts: [Part { name: "body" }] }
-  out = Machine { ..free, name: "R", substitutes: ["A"], booked: [on("2027-06-10")] }
-  requests: List<Request> = [
-    Request { ..asking("R", on("2027-06-10", 500)), id: "school" },
-    Request { ..asking("A", on("2027-09-01", 20)), id: "scholar", rank: 2, requires: :original },
-  ]
-  is_out = "limit: body of R is out on 2027-06-10"
-  for_scholar: List<Text> = ["scholar granted", "given: A, 2027-09-01 (1 day), 20 turns a day"]
-  expect answers([lender, out], requests) == ["school refused", is_out] + for_scholar
-  expect answers([lender, Machine { ..out, substitutes: ["A", "Q"] }, free], requests)
-    == ["school substituted", "given: Q, 2027-06-10 (1 day), 500 turns a day", is_out] + for_scholar
-}
-
 test "an exhibition of a replica needs no light for an original that it lists" {
   expect answers(
     [with_manual, Machine { ..no_manual, kind: :replica }],
     [exhibition("B", unlit)],
   )[0] == "show granted"
-}
-
-test "a refusal names the fullest window, so the room that it shows is there" {
-  booked: List<Outing> = [on("2027-03-01", 450), on("2027-09-01", 40)]
-  machine = original("A", [limited("lever", :turns, 500, 365)], booked)
-  sixty = Request { ..asking("A", on("2027-06-06", 60)), min_turns_per_day: 60 }
-  flexible = Request { ..sixty, may_start: on("2027-06-01/2027-06-30").dates }
-  expect answers([machine], [each(sixty, flexible)]) == [
-    "show refused",
-    "limit: lever of A allows 500 turns in the 365 days to 2027-09-01, and other outings use 490",
-  ]
-  expect answers([machine], [asking("A", on("2027-06-06", 10))])[0] == "show granted"
-}
-
-test "a show is told of the fullest window, whatever the least that it could use" {
-  booked: List<Outing> = [lit("2026-11-01/2026-11-15", 400), lit("2027-09-01/2027-09-10", 300)]
-  machine = Machine { ..with_manual, booked }
-  show = exhibition("A", lit("2027-03-01/2027-04-30", 400))
-  limit = "limit: manual of A allows 12000 lux-hours in the 365 days to 2027-09-10, and other outings use 9000"
-  expect answers([machine], [Request { ..show, min_days: each(21, 15) }]) == ["show refused", limit]
-  expect answers([machine], [show])
-    == ["show shortened", "given: A, 2027-03-01/2027-03-07 (7 days), 400 lux-hours a day", limit]
 }

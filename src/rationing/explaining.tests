@@ -2,7 +2,43 @@ import json
 import ../report
 import ./collection { Collection }
 import ./machine { Allowance, Machine, Part }
-import ./samples { answers, handled, limited, movable, on, original }
+import ./samples {
+  answers, asking, exhibition, handled, limited, lit, movable, on, original, research, with_manual,
+}
+
+// Which part and which window are named.
+
+test "a refusal names the first part in the way, though a later one allows less" {
+  machine = original("A", [limited("lever", :turns, 70, 1), limited("gear", :turns, 10, 1)])
+  (turns, limit) = each((u16(80), "lever of A allows 70"), (u16(70), "gear of A allows 10"))
+  request = Request { ..research("A", on("2027-06-10", turns)), min_turns_per_day: turns }
+  expect answers([machine], [request])
+    == ["study refused", "limit: {limit} turns on 2027-06-10, and other outings use 0"]
+}
+
+test "a refusal names the fullest window, so the room that it shows is there" {
+  booked: List<Outing> = [on("2027-03-01", 450), on("2027-09-01", 40)]
+  machine = original("A", [limited("lever", :turns, 500, 365)], booked)
+  sixty = Request { ..asking("A", on("2027-06-06", 60)), min_turns_per_day: 60 }
+  flexible = Request { ..sixty, may_start: on("2027-06-01/2027-06-30").dates }
+  expect answers([machine], [each(sixty, flexible)]) == [
+    "show refused",
+    "limit: lever of A allows 500 turns in the 365 days to 2027-09-01, and other outings use 490",
+  ]
+  expect answers([machine], [asking("A", on("2027-06-06", 10))])[0] == "show granted"
+}
+
+test "a show is told of the fullest window, whatever the least that it could use" {
+  booked: List<Outing> = [lit("2026-11-01/2026-11-15", 400), lit("2027-09-01/2027-09-10", 300)]
+  machine = Machine { ..with_manual, booked }
+  show = exhibition("A", lit("2027-03-01/2027-04-30", 400))
+  limit = "limit: manual of A allows 12000 lux-hours in the 365 days to 2027-09-10, and other outings use 9000"
+  expect answers([machine], [Request { ..show, min_days: each(21, 15) }]) == ["show refused", limit]
+  expect answers([machine], [show])
+    == ["show shortened", "given: A, 2027-03-01/2027-03-07 (7 days), 400 lux-hours a day", limit]
+}
+
+// Limits with no date.
 
 const sixty_a_day = Allowance { measure: :turns, limit: 60, window_days: 1 }
 const weekly_handling = Allowance { measure: :handling, limit: 300, window_days: 7 }

@@ -38,6 +38,9 @@ pub fn plain(name: Str, take booked: List<Outing> = []) -> Machine {
   original(name, [Part { name: "case" }], booked)
 }
 
+pub const manual = Part { ..limited("manual", :light, 12000, 365), is_paper: true }
+pub const with_manual = original("A", [Part { name: "case" }, manual])
+
 // Its lever allows 500 turns a year, and rests 14 days between outings.
 pub fn thomas(take booked: List<Outing>) -> Machine {
   original("Thomas 1850", [Part { ..limited("lever", :turns, 500, 365), rest_days: 14 }], booked)

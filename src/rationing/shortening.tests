@@ -1,3 +1,4 @@
+// Requests that can't move: how they're cut, and which parts are named for it.
 import ./explaining
 import ./machine { Part }
 import ./samples { answers, asking, cranked, limited, lit, on, original, research, visit }
@@ -76,14 +77,6 @@ test "a limit isn't named if another rules out all that it does" {
 test "a part that cuts the turns is named, wherever it is in the list" {
   parts: List<Part> = [gear, limited("crank", :turns, 20, 1)]
   expect fit(parts, asking("mill", cranked(1, 10, 30))) == (cranked(1, 5, 20), ["gear", "crank"])
-}
-
-test "a refusal names the first part in the way, though a later one allows less" {
-  machine = original("A", [limited("lever", :turns, 70, 1), limited("gear", :turns, 10, 1)])
-  (turns, limit) = each((u16(80), "lever of A allows 70"), (u16(70), "gear of A allows 10"))
-  request = Request { ..research("A", on("2027-06-10", turns)), min_turns_per_day: turns }
-  expect answers([machine], [request])
-    == ["study refused", "limit: {limit} turns on 2027-06-10, and other outings use 0"]
 }
 
 test "a loan that's refused for a part's rest isn't blamed on travel that it has room for" {
