@@ -29,33 +29,18 @@ None.
 12. No exhibition is given a part that has an allowance of light without being charged some light.
 
 ## Other rules
-- A sister counts as an original, and `this_machine` rules sisters out.
-- A replica may list an original, but it's passed over, and no limit is named for it.
-- A proposed substitute holds its allowance, before anyone accepts it.
-- A request *can move* if its `may_start` has more than one day. Any other keeps its first day, so a
-  machine that's still resting on that day isn't offered.
 - `may_start` limits only the first day. The outing may end after it, and after the dates asked.
 - Travel counts on an outing's first day for the way out, and on its last for the way back.
-- What's booked is taken as a fact, even if it overlaps or is beyond an allowance. A window that's
-  already overdrawn stops only the outings that would add to it.
-- There's no "today". A request for past dates is decided like any other.
+- A window that bookings have already overdrawn stops only the outings that would add to it.
 - A machine's own substitutes are tried, but not their substitutes.
-- A substitute that one machine lists twice is a mistake. Of several, the one whose second mention
-  comes first is named.
-- A substitute is charged the same wear as was asked, including the travel, and brings its own
-  papers if it has any. One that has none isn't offered for a request that takes only papers.
-- To turn a proposal down, decide the requests again without that one, or with a stricter `requires`.
-- If several parts stop the same outings, the first in the machine's list is named. Its rest is
-  looked at before its allowances.
-- Of an allowance's windows that an outing would overdraw, the one that's reported is the one in which
-  other outings use the most, and the earliest of those.
-- Of a part's allowances, the first in its list that's short is named. Of outings that clash, it's
-  the one that begins first, and then the one that ends first. The order of `booked` changes no
-  decision.
+- A substitute is charged the same wear as was asked, including the travel.
+- If several parts stop an outing, the first in the machine's list is named. Its rest is looked at
+  first, and then its allowances in the order listed. Of outings that clash, the one that begins first
+  is named, and then the one that ends first. The order of `booked` changes no decision.
 - If a request can't move, a shortened outing's limits are what stops more days, and then what stops
   more turns a day even over fewer days. A limit that does both keeps its first mention. A refusal's
   are what stops every length, with the fewest turns that are of use.
-- Each of those takes one limit, unless travel stops only some lengths: a short loan may have both
+  Each of those takes one limit, unless travel stops only some lengths: a short loan may have both
   journeys in one window, while a long one runs into a booking. Then as many are named as it takes,
   with none to spare, and the one for the shortest comes first.
 - If a request can move, each machine's limits are chosen as follows. None is then to spare, though
@@ -68,18 +53,20 @@ None.
      window's last. Ties stay as they were found.
   4. In that order, each is dropped if those that remain rule out everything better without it.
   5. If two or more that remain are for one allowance of one part, and say that other outings use 0,
-     they become one limit with no date, where the first of them stood. One alone keeps its date.
+     they become one limit with no date, where the first of them stood.
   6. Step 4 is done again, since a limit with no date rules out more than those that it stands for.
      That can drop a limit of any kind, even a booking, or another that has no date.
-- One mistake in the input leaves every request undecided. These are mistakes: a repeated machine
-  name, request id, or part name within a machine; an unknown machine; a machine that's its own
-  substitute; turns on an outing of only papers; a request for only the papers of a machine that has
-  none; a minimum above what's asked; a request that requires an original but names a replica; and a
-  `may_start` that leaves out the asked first day, is longer than 366 days, or from whose last day
-  the whole outing would end after 9999-12-31. Of those three, the first that applies is reported.
-- A booking of only papers, on a machine that has none, is a mistake whatever its dates or wear, even
-  if nobody asks for that machine or its sister has papers. Of several, the first in `booked` is named.
-- An exhibition with no light is a mistake if it could be given a part that has an allowance of light.
-  The first such part is named, looking at its own machine and then at the suitable substitutes in
-  order.
+- One mistake in the input leaves every request undecided. Besides a field that's unknown, missing or
+  out of range, these are the mistakes, and what's named if there's a choice:
+  - A repeated machine name, request id, or part name within a machine, or an unknown machine.
+  - A machine with no part that isn't a paper, or a paper with an allowance of turns.
+  - A machine that's its own substitute, or lists one twice. Of several repeats, the one whose second
+    mention comes first is named.
+  - An outing of only papers that has turns, or is booked or asked for on a machine that has no papers.
+    Of several such bookings, the first in `booked` is named.
+  - A minimum above what's asked, or a request that requires an original but names a replica.
+  - A `may_start` that leaves out the asked first day, is longer than 366 days, or from whose last day
+    the whole outing would end after 9999-12-31. Of those three, the first that applies is reported.
+  - An exhibition with no light that could be given a part that has an allowance of light. The first
+    such part is named, looking at its own machine and then at the suitable substitutes in order.
 - Names are compared exactly, so case and spaces matter.
