@@ -39,10 +39,10 @@ None.
   is named, and then the one that ends first. The order of `booked` changes no decision.
 - If a request can't move, a shortened outing's limits are what stops more days, and then what stops
   more turns a day even over fewer days. A limit that does both keeps its first mention. A refusal's
-  are what stops every length, with the fewest turns that are of use.
-  Each of those takes one limit, unless travel stops only some lengths: a short loan may have both
-  journeys in one window, while a long one runs into a booking. Then as many are named as it takes,
-  with none to spare, and the one for the shortest comes first.
+  are what stops every length, with the fewest turns that are of use. Each of those takes one limit,
+  unless travel stops only some lengths: a short loan may have both journeys in one window, while a
+  long one runs into a booking. Then as many are named as it takes, with none to spare, and the one
+  for the shortest comes first.
 - If a request can move, each machine's limits are chosen as follows. None is then to spare, though
   another set might be smaller.
   1. The first days are gone through from the latest to the earliest. On each, the better outings

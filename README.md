@@ -172,6 +172,8 @@ for each. [examples/demo.stet](examples/demo.stet) is a whole program:
   A request that's sent again in a later call counts as a new one, even with the same id.
 - It remembers proposals too, and **you can turn one down only by making a new collection.** Copy the
   grants that you want to keep into their machines' `booked` lists first.
+- `Collection.new` and `allocate` fail with a `Mistake`, such as `:no_light(request, machine, part)`
+  for an exhibition with no light.
 - Building a `Request` whose `may_start` or minimums break the rules above panics, and reading one
   from JSON fails.
 - A limit's `obstacle.cause` is `:rest(clash)`, `:allowance(shortfall)` or `:any_window(allowance)`,
@@ -181,20 +183,20 @@ for each. [examples/demo.stet](examples/demo.stet) is a whole program:
 The compiler proves these of the library's `Collection.new` and `allocate`, for every input. A grant
 here is any outing that's given, even if it's moved, shortened or on a substitute.
 
-**The machines are kept safe.**
+**Grants keep to the allowances and the rests.**
 - No grant takes a part beyond an allowance in any window, counting all that's booked and all other
   grants. The tallies are exact.
 - Every grant leaves each part that it takes its rest days, before and after every other outing.
 - Every grant, and every booking that's accepted, is charged to at least one part.
 - No exhibition is given a part that has an allowance of light without being charged some light.
 
-**Nobody is given what they couldn't use.**
+**A grant keeps to its request's terms.**
 - A request that requires an original is never given a replica, and one that requires
   `this_machine` is never given another. A request for a replica is never given an original.
 - A grant begins on a day that its request allows. It has no more days or turns than were asked, and
   no fewer than the minimums.
 
-**Everyone gets their due.**
+**Requests are decided by rank, and by the five steps.**
 - Within one call, requests are decided once each, in order of rank, and ties in the order given.
 - A request gets the machine that the five steps above call for, and that machine's best outing. Only
   the bookings, and the grants before its turn, count against it.
@@ -216,9 +218,10 @@ here is any outing that's given, even if it's moved, shortened or on a substitut
   is to spare, and each allowance has at most one that says "other outings use 0" or has no date.
   That a decision gives just that list, once, is only tested.
 
-**Mistakes are caught, and nothing else stops a call.**
+**A call fails only for a mistake.**
 - A call fails exactly when its machines or requests have a mistake, such as a substitute that's
-  listed twice, and then it changes nothing. [NOTES.md](NOTES.md) lists the mistakes.
+  listed twice, and then it changes nothing. [NOTES.md](NOTES.md) lists the mistakes. Those within
+  one part, outing or request never reach a call, since they're checked at run time as it's made.
 - Any one grant from a collection's first call can be added to the `booked` list of the machine that
   was given, and the machines are still accepted.
 - `allocate` always ends, and neither call panics, except that the tallying is checked at run time
